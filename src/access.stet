@@ -5,9 +5,10 @@ import json { Json }
 import keys
 import sql { Row }
 import server/auth
-import server/http { Staff }
+import server/http { SignedIn, Staff }
 import server/row_ids { Id }
 import server/tables
+import server/verbs { NoDatabase }
 
 // ## Callers
 
@@ -18,13 +19,47 @@ pub Role is Row
 
 pub type Admin = Staff<Text>
 
-// The administrator has no account. Their token is a setting.
+data TokenOwner is Row { id: Int, role: Role }
+
+// The administrator has no account, and their token is a setting. Every other token is stored, as
+// its hash.
 pub fn sign_in(request: http.SignInRequest, admin_token: keys.Key) -> auth.SignIn<Text> {
   proof = auth.verify_key("ADMIN_TOKEN", request.bearer(), admin_token) catch e {
     return auth.key_unavailable(e)
   }
 
-  auth.by_proof_lookup(proof, _ => :found("admin", Int(Role.admin)))
+  if proof is not none {
+    return auth.by_proof_lookup(proof, _ => :found("admin", Int(Role.admin)))
+  }
+
+  auth.by_hash(request.bearer(), hash => {
+    owner = Accounts.whole().find_by_token<TokenOwner>("token_hash", hash) else return :unknown
+    :found("{owner.id}", Int(owner.role))
+  })
+}
+
+pub type Who = student(Int) | tutor(Int) | admin
+
+fn who_is(caller: SignedIn<Text>) -> Who {
+  match Role.all[caller.role] {
+    :student => :student(account_id(caller))
+    :tutor => :tutor(account_id(caller))
+    :admin => :admin
+  }
+}
+
+fn account_id(caller: SignedIn<Text>) -> Int {
+  caller.id.to_int() else panic("sign_in names a student or a tutor by their account's id")
+}
+
+// Anyone who's signed in.
+pub check User { pub who: Who }
+
+pub User is verbs.Caller<Text> {
+  checks = []
+  fn admit(take by: SignedIn<Text>, _given: (), edit _tx: NoDatabase) -> User {
+    User { who: who_is(by) }
+  }
 }
 
 // ## Accounts
@@ -42,3 +77,13 @@ pub Accounts is row_ids.Table {
 }
 
 pub fn all_accounts(_: Admin) -> sql.Writable<Accounts, sql.Everyone> { Accounts.rows() }
+
+// Everyone sees the tutors, and a student sees no other student.
+pub fn visible_accounts(user: User) -> sql.Rows<Accounts> {
+  accounts = Accounts.rows().read_only()
+  match user.who {
+    :student(id) => accounts.where("role = 'tutor' or id = {id}")
+    :tutor(_) => accounts.where("role = 'tutor'")
+    :admin => accounts
+  }
+}

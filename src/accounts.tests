@@ -1,0 +1,44 @@
+import keys
+import server/scenarios { anonymous }
+import ./school { admin, column, post_account, student, tutor, with_server, with_token }
+
+with scenarios, Keys, keys.KeyChecks = school.fake_keys()
+
+test "the administrator adds students and tutors, but no other administrator" {
+  with_server(() => {
+    expect post_account(admin(), "Ann", "student").body == `{"id":1,"name":"Ann","role":"student"}`
+    expect post_account(admin(), "Tom", "tutor").status() == 201
+    expect post_account(admin(), "Eve", "admin").status() == 400
+    expect post_account(admin(), " ", "student").status() == 400
+    expect post_account(anonymous(), "Eve", "student").status() == 401
+    expect post_account(with_token("eve", "a guess at the token"), "Eve", "student").status() == 401
+  })
+}
+
+test "only the administrator hands out tokens, and a new token ends the last one" {
+  with_server(() => {
+    (ann, tom) = (student("Ann"), tutor("Tom"))
+    expect ann.client.get("/me").text_at("name") == "Ann"
+    expect tom.client.get("/me").text_at("role") == "tutor"
+    expect admin().get("/me").status() == 404
+    for person in [ann, tom] {
+      expect person.client.post("/accounts/{person.id}/token", "").status() == 403
+      expect post_account(person.client, "Eve", "tutor").status() == 403
+    }
+
+    token = admin().post("/accounts/{ann.id}/token", "").text_at("token")
+    expect ann.client.get("/me").status() == 401
+    expect with_token("Ann", token).get("/me").int_at("id") == ann.id
+    expect admin().post("/accounts/99/token", "").status() == 404
+  })
+}
+
+test "everyone sees the tutors, and only the administrator sees every student" {
+  with_server(() => {
+    (ann, _, tom) = (student("Ann"), student("Bo"), tutor("Tom"))
+    expect column(ann.client.get("/accounts"), "name") == "Ann Tom"
+    expect column(ann.client.get("/accounts?role=tutor"), "name") == "Tom"
+    expect column(tom.client.get("/accounts"), "name") == "Tom"
+    expect column(admin().get("/accounts?role=student"), "name") == "Ann Bo"
+  })
+}

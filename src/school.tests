@@ -1,0 +1,43 @@
+// What the tests share. A scene runs the real server beside an empty database, on a simulated
+// network, and on a simulated clock that starts on 2027-03-01 just after 09:00 UTC.
+import json
+import keys { FakeKeys }
+import server/db { Schema }
+import server/scenarios { Reply, TestClient, as_user }
+import server/test_db
+import ./database
+import ./main
+
+const admin_token: Str = "the admin's token for tests"
+
+// The test database accepts any client, so its password is empty.
+pub fn fake_keys() -> FakeKeys {
+  FakeKeys.with_keys([("DATABASE_URL", "".bytes), ("ADMIN_TOKEN", admin_token.bytes)])
+}
+
+pub fn with_server(scene: fn()) { test_db.run(main.main, database.Migrations.steps, scene) }
+
+pub fn with_token(name: Str, token: Str) -> TestClient {
+  as_user(name).with_header("authorization", "Bearer {token}")
+}
+
+pub fn admin() -> TestClient { with_token("admin", admin_token) }
+
+pub fn post_account(client: TestClient, name: Str, role: Str) -> Reply {
+  client.post("/accounts", json.object().put("name", name).put("role", role).finish())
+}
+
+pub data Person { id: Int, client: TestClient }
+
+fn enroll(name: Str, role: Str) -> Person {
+  id = post_account(admin(), name, role).int_at("id")
+  Person { id, client: with_token(name, admin().post("/accounts/{id}/token", "").text_at("token")) }
+}
+
+pub fn student(name: Str) -> Person { enroll(name, "student") }
+pub fn tutor(name: Str) -> Person { enroll(name, "tutor") }
+
+// One field of each item in a reply's list, joined by spaces.
+pub fn column(reply: Reply, field: Str, list: Str = "items") -> Text {
+  List.filled_by(reply.int_at("{list}.size"), i => reply.text_at("{list}.{i}.{field}")).join(" ")
+}
