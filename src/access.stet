@@ -87,3 +87,40 @@ pub fn visible_accounts(user: User) -> sql.Rows<Accounts> {
     :admin => accounts
   }
 }
+
+// ## Packs and their credits
+
+pub type Packs {}
+
+Packs is tables.Shared {
+  name = "pack"
+  fixed = ["student_id", "expires_at"]
+}
+
+pub type Credits {}
+
+Credits is tables.Shared {
+  name = "credit"
+  fixed = ["pack_id", "student_id"]
+}
+
+pub fn all_packs(_: Admin) -> sql.Writable<Packs, sql.Everyone> { Packs.rows() }
+pub fn all_credits(_: Admin) -> sql.Writable<Credits, sql.Everyone> { Credits.rows() }
+
+pub fn visible_packs(user: User) -> sql.Rows<Packs> {
+  packs = Packs.rows().read_only()
+  match user.who {
+    :student(id) => packs.where("student_id = {id}")
+    :tutor(_) => packs.where("false")
+    :admin => packs
+  }
+}
+
+pub fn visible_credits(user: User) -> sql.Rows<Credits> {
+  credits = Credits.rows().read_only()
+  match user.who {
+    :student(id) => credits.where("student_id = {id}")
+    :tutor(_) => credits.where("false")
+    :admin => credits
+  }
+}

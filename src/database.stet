@@ -23,5 +23,24 @@ pub Migrations is db.Schema {
           token_hash bytea unique)
         """,
     ),
+    db.step(
+      "create_pack",
+      """
+        create table pack (
+          id bigserial primary key,
+          student_id bigint not null references account,
+          issued_at timestamptz not null,
+          expires_at timestamptz not null,
+          unique (student_id, id));
+        create table credit (
+          id bigserial primary key,
+          pack_id bigint not null,
+          student_id bigint not null,
+          expires_at timestamptz not null,
+          foreign key (student_id, pack_id) references pack (student_id, id),
+          unique (student_id, id));
+        create index credit_by_pack on credit (pack_id)
+        """,
+    ),
   ]
 }

@@ -2,6 +2,7 @@
 // network, and on a simulated clock that starts on 2027-03-01 just after 09:00 UTC.
 import json
 import keys { FakeKeys }
+import time
 import server/db { Schema }
 import server/scenarios { Reply, TestClient, as_user }
 import server/test_db
@@ -40,4 +41,38 @@ pub fn tutor(name: Str) -> Person { enroll(name, "tutor") }
 // One field of each item in a reply's list, joined by spaces.
 pub fn column(reply: Reply, field: Str, list: Str = "items") -> Text {
   List.filled_by(reply.int_at("{list}.size"), i => reply.text_at("{list}.{i}.{field}")).join(" ")
+}
+
+// A time on a day of March 2027. Day 32 is April 1.
+pub fn march(day: Int, hour: Int = 0) -> Moment {
+  first = time.parse("2027-03-01T00:00:00Z") else panic("that's a valid time")
+  first + 24h * (day - 1) + 1h * hour
+}
+
+pub fn skip_to(moment: Moment) { scenarios.wait(moment - Clock.now(), jumps: 1) }
+
+pub fn post_pack(client: TestClient, student_id: Int, size: Int, expires_at: Moment) -> Reply {
+  client.post(
+    "/packs",
+    json.object()
+      .put("student_id", student_id)
+      .put("size", size)
+      .put("expires_at", expires_at)
+      .finish(),
+  )
+}
+
+// Returns the pack's id.
+pub fn Person.buy(self, size: Int, expires_at: Moment) -> Int {
+  post_pack(admin(), @id, size, expires_at).int_at("id")
+}
+
+// Each of a pack's credits, as its state and the day that it expires, such as "available 03-20".
+pub fn credits_in(pack_id: Int) -> Text {
+  pack = admin().get("/packs/{pack_id}")
+  List
+    .filled_by(pack.int_at("credits.size"), i => {
+      "{pack.text_at("credits.{i}.state")} {pack.text_at("credits.{i}.expires_at")[5..10]}"
+    })
+    .join(", ")
 }
