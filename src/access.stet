@@ -1,6 +1,7 @@
 // Who is calling, and which rows they may reach. A statement can only take a table from one of
 // these functions, so a handler can't forget whose rows it's reading.
 
+import error
 import json { Json }
 import keys
 import sql { Row }
@@ -59,6 +60,16 @@ pub User is verbs.Caller<Text> {
   checks = []
   fn admit(take by: SignedIn<Text>, _given: (), edit _tx: NoDatabase) -> User {
     User { who: who_is(by) }
+  }
+}
+
+pub check Tutor { pub id: Int }
+
+pub Tutor is verbs.Caller<Text> {
+  checks = ["tutor"]
+  fn admit(take by: SignedIn<Text>, _given: (), edit _tx: NoDatabase) -> Tutor {
+    :tutor(id) = who_is(by) else fail error.forbidden("Only a tutor can do that.")
+    Tutor { id }
   }
 }
 
@@ -123,4 +134,23 @@ pub fn visible_credits(user: User) -> sql.Rows<Credits> {
     :tutor(_) => credits.where("false")
     :admin => credits
   }
+}
+
+// ## Slots
+
+pub type Slots {}
+
+Slots is tables.Shared {
+  name = "slot"
+  fixed = ["tutor_id", "starts_at", "ends_at"]
+}
+
+fn offered() -> sql.Writable<Slots, sql.Everyone> { Slots.rows().where("not is_withdrawn") }
+
+pub fn own_slots(tutor: Tutor) -> sql.Writable<Slots, sql.Everyone> {
+  offered().restrict_to("tutor_id = {tutor.id}")
+}
+
+pub fn open_slots(_: User, now: Moment) -> sql.Rows<Slots> {
+  offered().where("starts_at > {now}").read_only()
 }

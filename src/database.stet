@@ -42,5 +42,22 @@ pub Migrations is db.Schema {
         create index credit_by_pack on credit (pack_id)
         """,
     ),
+    // An id is compared as a range of one number, so that the constraint needs no extension.
+    db.step(
+      "create_slot",
+      """
+        create table slot (
+          id bigserial primary key,
+          tutor_id bigint not null references account,
+          starts_at timestamptz not null,
+          ends_at timestamptz not null check (ends_at > starts_at),
+          is_withdrawn boolean not null default false,
+          constraint tutor_in_one_place exclude using gist (
+            int8range(tutor_id, tutor_id, '[]') with &&,
+            tstzrange(starts_at, ends_at) with &&) where (not is_withdrawn));
+        create index slot_by_start on slot (starts_at, id);
+        create index slot_by_tutor on slot (tutor_id, starts_at, id)
+        """,
+    ),
   ]
 }

@@ -13,10 +13,12 @@ import ./access { Role }
 import ./accounts
 import ./database
 import ./packs
+import ./slots
 
 fn add_routes(edit router: http.Router<Text>) {
   accounts.add_routes(edit router)
   packs.add_routes(edit router)
+  slots.add_routes(edit router)
   router.health("/healthz", () => true)
 }
 

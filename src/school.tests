@@ -76,3 +76,10 @@ pub fn credits_in(pack_id: Int) -> Text {
     })
     .join(", ")
 }
+
+pub fn post_slot(client: TestClient, starts_at: Moment, minutes: Int = 60) -> Reply {
+  client.post("/slots", json.object().put("starts_at", starts_at).put("minutes", minutes).finish())
+}
+
+// Offers an hour, and returns the slot's id.
+pub fn Person.offer(self, starts_at: Moment) -> Int { post_slot(@client, starts_at).int_at("id") }
