@@ -6,6 +6,7 @@ import json { Json }
 import keys
 import sql { Row }
 import server/auth
+import server/db { Tx }
 import server/http { SignedIn, Staff }
 import server/row_ids { Id }
 import server/tables
@@ -63,6 +64,20 @@ pub User is verbs.Caller<Text> {
   }
 }
 
+pub fn admin_as_user(_: Admin) -> User { User { who: :admin } }
+
+pub check Student { pub id: Int }
+
+pub Student is verbs.Caller<Text> {
+  checks = ["student"]
+  fn admit(take by: SignedIn<Text>, _given: (), edit _tx: NoDatabase) -> Student {
+    :student(id) = who_is(by) else fail error.forbidden("Only a student can do that.")
+    Student { id }
+  }
+}
+
+pub fn Student.as_user(self) -> User { User { who: :student(@id) } }
+
 pub check Tutor { pub id: Int }
 
 pub Tutor is verbs.Caller<Text> {
@@ -89,12 +104,14 @@ pub Accounts is row_ids.Table {
 
 pub fn all_accounts(_: Admin) -> sql.Writable<Accounts, sql.Everyone> { Accounts.rows() }
 
-// Everyone sees the tutors, and a student sees no other student.
+// Everyone sees the tutors, and a tutor sees the students who have booked them.
 pub fn visible_accounts(user: User) -> sql.Rows<Accounts> {
   accounts = Accounts.rows().read_only()
   match user.who {
     :student(id) => accounts.where("role = 'tutor' or id = {id}")
-    :tutor(_) => accounts.where("role = 'tutor'")
+    :tutor(_) => accounts.where(
+      "role = 'tutor' or id in (select booking.student_id from {visible_bookings(user)})"
+    )
     :admin => accounts
   }
 }
@@ -151,6 +168,38 @@ pub fn own_slots(tutor: Tutor) -> sql.Writable<Slots, sql.Everyone> {
   offered().restrict_to("tutor_id = {tutor.id}")
 }
 
+pub fn offered_slots(_: Student) -> sql.Rows<Slots> { offered().read_only() }
+
 pub fn open_slots(_: User, now: Moment) -> sql.Rows<Slots> {
-  offered().where("starts_at > {now}").read_only()
+  offered()
+    .where("starts_at > {now}")
+    .where("not exists (select 1 from {Bookings.rows()} where booking.slot_id = slot.id)")
+    .read_only()
+}
+
+// ## Bookings
+
+pub type Bookings {}
+
+Bookings is tables.Shared {
+  name = "booking"
+  fixed = ["slot_id", "student_id", "tutor_id", "starts_at", "ends_at", "pack_id", "credit_id"]
+}
+
+pub fn own_bookings(student: Student) -> sql.Writable<Bookings, sql.Everyone> {
+  Bookings.rows().restrict_to("student_id = {student.id}")
+}
+
+pub fn visible_bookings(user: User) -> sql.Rows<Bookings> {
+  bookings = Bookings.rows().read_only()
+  match user.who {
+    :student(id) => bookings.where("student_id = {id}")
+    :tutor(id) => bookings.where("tutor_id = {id}")
+    :admin => bookings
+  }
+}
+
+// Anyone may learn that a slot is booked, but not by whom.
+pub fn is_slot_booked(edit tx: Tx, slot_id: Int) -> Bool {
+  tx.one<Int>("select id from {Bookings.rows()} where slot_id = {slot_id}") is not none
 }

@@ -1,5 +1,6 @@
 // The tables. `stet test` checks every statement in the program against them.
 import server/db
+import server/db_rules
 import server/idempotency_sql
 
 pub type Migrations {}
@@ -38,7 +39,7 @@ pub Migrations is db.Schema {
           student_id bigint not null,
           expires_at timestamptz not null,
           foreign key (student_id, pack_id) references pack (student_id, id),
-          unique (student_id, id));
+          unique (student_id, pack_id, id));
         create index credit_by_pack on credit (pack_id)
         """,
     ),
@@ -52,12 +53,47 @@ pub Migrations is db.Schema {
           starts_at timestamptz not null,
           ends_at timestamptz not null check (ends_at > starts_at),
           is_withdrawn boolean not null default false,
+          unique (id, tutor_id, starts_at, ends_at),
           constraint tutor_in_one_place exclude using gist (
             int8range(tutor_id, tutor_id, '[]') with &&,
             tstzrange(starts_at, ends_at) with &&) where (not is_withdrawn));
         create index slot_by_start on slot (starts_at, id);
         create index slot_by_tutor on slot (tutor_id, starts_at, id)
         """,
+    ),
+    // A credit doesn't record that it's spent. It's spent if a booking holds it, so the two can't
+    // disagree.
+    db.step(
+      "create_booking",
+      """
+        create table booking (
+          id bigserial primary key,
+          slot_id bigint not null,
+          student_id bigint not null,
+          tutor_id bigint not null,
+          starts_at timestamptz not null,
+          ends_at timestamptz not null,
+          pack_id bigint not null,
+          credit_id bigint not null,
+          booked_at timestamptz not null,
+          foreign key (slot_id, tutor_id, starts_at, ends_at)
+            references slot (id, tutor_id, starts_at, ends_at),
+          constraint paid_with_own_credit foreign key (student_id, pack_id, credit_id)
+            references credit (student_id, pack_id, id),
+          constraint student_in_one_place exclude using gist (
+            int8range(student_id, student_id, '[]') with &&,
+            tstzrange(starts_at, ends_at) with &&));
+        create unique index credit_spent_once on booking (credit_id);
+        create unique index slot_booked_once on booking (slot_id);
+        create index booking_by_start on booking (starts_at, id);
+        create index booking_by_student on booking (student_id, starts_at, id);
+        create index booking_by_tutor on booking (tutor_id, starts_at, id)
+        """,
+    ),
+    db_rules.on_insert(
+      "credit_valid_at_lesson",
+      "booking",
+      "new.starts_at < (select expires_at from credit where id = new.credit_id)",
     ),
   ]
 }

@@ -8,7 +8,8 @@ import server/http { Created }
 import server/owned
 import server/row
 import server/verbs { Verbs }
-import ./access { Admin, Credits, User }
+import ./access { Admin, Student, User }
+import ./rules
 
 pub fn add_routes(edit router: http.Router<Text>) {
   router.change("POST /packs", issue_pack)
@@ -16,28 +17,43 @@ pub fn add_routes(edit router: http.Router<Text>) {
   router.query("GET /packs/:id", show_pack)
 }
 
-type State = available | expired
+type State = available | spent | expired
 
 // A credit starts with its pack's expiration, but has its own, so that it can be extended alone.
 data Credit is Json, Row { id: Int, pack_id: Int, expires_at: Moment, state: State }
 data Pack is Json, Row { id: Int, student_id: Int, issued_at: Moment, expires_at: Moment }
 
-fn with_states(credits: sql.Rows<Credits>, now: Moment) -> sql.Rows<Credit> {
+// The credits that this user can see. This is the one place that works out a credit's state.
+fn credits(user: User, now: Moment) -> sql.Rows<Credit> {
   """
-    select id, pack_id, expires_at,
-      case when expires_at <= {now} then 'expired' else 'available' end as state
-    from {credits}
+    select credit.id, credit.pack_id, credit.expires_at,
+      case
+        when booking.id is not null then 'spent'
+        when credit.expires_at <= {now} then 'expired'
+        else 'available'
+      end as state
+    from {access.visible_credits(user)}
+    left join {access.visible_bookings(user)} on booking.credit_id = credit.id
     """
+}
+
+// Credits that expire together are as good as each other, so this returns only the oldest of each.
+pub fn credits_to_choose_from(edit tx: Tx, student: Student, now: Moment) -> List<rules.Credit> {
+  tx.all<rules.Credit>("""
+    select distinct on (expires_at) id, pack_id, expires_at
+    from {credits(student.as_user(), now)} credit
+    where state = 'available'
+    order by expires_at, id
+    """)
 }
 
 data PackDetails is Json { pack: format.Flat<Pack>, credits: List<Credit> }
 
-fn details(edit tx: Tx, take pack: Pack, credits: sql.Rows<Credits>, now: Moment) -> PackDetails {
-  in_pack = with_states(credits.where("pack_id = {pack.id}"), now)
-  PackDetails {
-    pack: format.Flat(pack),
-    credits: tx.all<Credit>("select * from {in_pack} credit order by id"),
-  }
+fn details(edit tx: Tx, user: User, take pack: Pack) -> PackDetails {
+  in_pack = tx.all<Credit>(
+    "select * from {credits(user, Clock.now())} credit where pack_id = {pack.id} order by id"
+  )
+  PackDetails { pack: format.Flat(pack), credits: in_pack }
 }
 
 const longest_life = 24h * 36_525
@@ -62,17 +78,16 @@ fn issue_pack(admin: Admin, edit tx: Tx, new: NewPack) -> Created<PackDetails> {
     values ({new.student_id}, {now}, {new.expires_at})
     returning *
     """))
-  credits = access.all_credits(admin)
   credit = NewCredit { pack_id: pack.id, student_id: pack.student_id, expires_at: pack.expires_at }
-  _ = tx.insert_all(credits, List.filled(new.size, credit))
-  Created(details(edit tx, pack, credits.read_only(), now))
+  _ = tx.insert_all(access.all_credits(admin), List.filled(new.size, credit))
+  Created(details(edit tx, access.admin_as_user(admin), pack))
 }
 
 data NewCredit is Row { pack_id: Int, student_id: Int, expires_at: Moment }
 
 fn show_pack(user: User, edit tx: Tx, id: Int) -> PackDetails {
   pack = error.found(tx.find<Pack>(access.visible_packs(user), id))
-  details(edit tx, pack, access.visible_credits(user), Clock.now())
+  details(edit tx, user, pack)
 }
 
 data Filter is http.Query { student_id: Int? = none }
@@ -94,12 +109,11 @@ fn list_packs(
 ) -> Page<PackSummary> {
   var packs = access.visible_packs(user)
   if filter.student_id is some(id) { packs = packs.where("student_id = {id}") }
-  credits = with_states(access.visible_credits(user), Clock.now())
   summaries: sql.Rows<PackSummary> = """
     select pack.id, pack.student_id, pack.issued_at, pack.expires_at, counts.size, counts.available
     from {packs} cross join lateral (
       select count(*) as size, count(*) filter (where credit.state = 'available') as available
-      from {credits} credit where credit.pack_id = pack.id) counts
+      from {credits(user, Clock.now())} credit where credit.pack_id = pack.id) counts
     """
   tx.page<PackSummary>(summaries, "id", paging.page())
 }

@@ -83,3 +83,9 @@ pub fn post_slot(client: TestClient, starts_at: Moment, minutes: Int = 60) -> Re
 
 // Offers an hour, and returns the slot's id.
 pub fn Person.offer(self, starts_at: Moment) -> Int { post_slot(@client, starts_at).int_at("id") }
+
+pub fn post_booking(client: TestClient, slot_id: Int) -> Reply {
+  client.post("/bookings", json.object().put("slot_id", slot_id).finish())
+}
+
+pub fn Person.book(self, slot_id: Int) -> Reply { post_booking(@client, slot_id) }

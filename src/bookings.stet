@@ -1,0 +1,83 @@
+// Students book slots, for one credit each.
+import error
+import json { Json }
+import sql { Row }
+import server/db { Page, Tx }
+import server/http { Created }
+import server/owned
+import server/row
+import server/verbs { Verbs }
+import ./access { Student, User }
+import ./packs
+import ./rules
+import ./slots { Slot }
+
+pub fn add_routes(edit router: http.Router<Text>) {
+  router.change("POST /bookings", book)
+  router.read("GET /bookings", list_bookings)
+  router.query("GET /bookings/:id", show_booking)
+}
+
+data Booking is Json, Row {
+  id: Int,
+  slot_id: Int,
+  student_id: Int,
+  tutor_id: Int,
+  starts_at: Moment,
+  ends_at: Moment,
+  pack_id: Int,
+  credit_id: Int,
+  booked_at: Moment,
+}
+
+data NewBooking is Json { slot_id: Int }
+
+fn book(student: Student, edit tx: Tx, new: NewBooking) -> Created<Booking> {
+  now = Clock.now()
+  slot = tx.find<Slot>(access.offered_slots(student), new.slot_id)
+    else fail error.not_found("There's no such slot.")
+  if slot.starts_at <= now {
+    fail error.conflict("That slot has started.", code: "started")
+  }
+
+  if access.is_slot_booked(edit tx, slot.id) {
+    fail error.conflict("That slot is booked.", code: "slot_taken")
+  }
+
+  if has_lesson_during(edit tx, student, slot) {
+    fail error.conflict("You have another lesson then.", code: "student_busy")
+  }
+
+  credit = rules.credit_for(packs.credits_to_choose_from(edit tx, student, now), slot.starts_at)
+    else fail error.conflict("You have no credit that's valid at that time.", code: "no_credit")
+
+  // After those checks, the row can only conflict with one that's being added at the same time.
+  // With `on conflict`, Postgres then has this run again, and the checks say what's in the way.
+  Created(row.required(tx.execute_one<Booking>("""
+    insert into {access.own_bookings(student)}
+      (slot_id, student_id, tutor_id, starts_at, ends_at, pack_id, credit_id, booked_at)
+    values ({slot.id}, {student.id}, {slot.tutor_id}, {slot.starts_at}, {slot.ends_at},
+      {credit.pack_id}, {credit.id}, {now})
+    on conflict do nothing returning *
+    """)))
+}
+
+fn has_lesson_during(edit tx: Tx, student: Student, slot: Slot) -> Bool {
+  overlapping =
+    access.own_bookings(student).where("starts_at < {slot.ends_at} and ends_at > {slot.starts_at}")
+  tx.one<Int>("select id from {overlapping} limit 1") is not none
+}
+
+fn show_booking(user: User, edit tx: Tx, id: Int) -> Booking {
+  error.found(tx.find<Booking>(access.visible_bookings(user), id))
+}
+
+data Filter is http.Query { student_id: Int? = none, tutor_id: Int? = none, from: Moment? = none }
+
+fn list_bookings(user: User, filter: Filter, paging: owned.Wanted<100>) -> Page<Booking> {
+  var bookings = access.visible_bookings(user)
+  if filter.student_id is some(id) { bookings = bookings.where("student_id = {id}") }
+  if filter.tutor_id is some(id) { bookings = bookings.where("tutor_id = {id}") }
+  if filter.from is some(from) { bookings = bookings.where("starts_at >= {from}") }
+  db.page<Booking>(bookings, "starts_at, id", paging.page())
+}
