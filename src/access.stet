@@ -11,6 +11,7 @@ import server/http { SignedIn, Staff }
 import server/row_ids { Id }
 import server/tables
 import server/verbs { NoDatabase }
+import ./rules { Side }
 
 // ## Callers
 
@@ -86,6 +87,24 @@ pub Tutor is verbs.Caller<Text> {
     :tutor(id) = who_is(by) else fail error.forbidden("Only a tutor can do that.")
     Tutor { id }
   }
+}
+
+// A student or a tutor, as one side of their lessons.
+pub check Party { pub side: Side, id: Int }
+
+pub Party is verbs.Caller<Text> {
+  checks = ["student or tutor"]
+  fn admit(take by: SignedIn<Text>, _given: (), edit _tx: NoDatabase) -> Party {
+    match who_is(by) {
+      :student(id) => Party { side: :student, id }
+      :tutor(id) => Party { side: :tutor, id }
+      :admin => fail error.forbidden("Only a student or a tutor can do that.")
+    }
+  }
+}
+
+pub fn Party.as_tutor(self) -> Tutor? {
+  if @side == :tutor { Tutor { id: @id } } else { none }
 }
 
 // ## Accounts
@@ -173,7 +192,7 @@ pub fn offered_slots(_: Student) -> sql.Rows<Slots> { offered().read_only() }
 pub fn open_slots(_: User, now: Moment) -> sql.Rows<Slots> {
   offered()
     .where("starts_at > {now}")
-    .where("not exists (select 1 from {Bookings.rows()} where booking.slot_id = slot.id)")
+    .where("not exists (select 1 from {uncanceled()} where booking.slot_id = slot.id)")
     .read_only()
 }
 
@@ -199,7 +218,23 @@ pub fn visible_bookings(user: User) -> sql.Rows<Bookings> {
   }
 }
 
+pub fn bookings_of(party: Party) -> sql.Writable<Bookings, sql.Everyone> {
+  Bookings.rows().where(match party.side {
+    :student => "student_id = {party.id}"
+    :tutor => "tutor_id = {party.id}"
+  })
+}
+
+// A cancellation can reach this one credit, and not the rest of its pack.
+pub fn credit_paid_for(party: Party, booking_id: Int) -> sql.Writable<Credits, sql.Everyone> {
+  Credits.rows().where(
+    "id in (select booking.credit_id from {bookings_of(party)} where booking.id = {booking_id})"
+  )
+}
+
+fn uncanceled() -> sql.Rows<Bookings> { Bookings.rows().where("status = 'booked'").read_only() }
+
 // Anyone may learn that a slot is booked, but not by whom.
 pub fn is_slot_booked(edit tx: Tx, slot_id: Int) -> Bool {
-  tx.one<Int>("select id from {Bookings.rows()} where slot_id = {slot_id}") is not none
+  tx.one<Int>("select id from {uncanceled()} where slot_id = {slot_id}") is not none
 }

@@ -1,4 +1,4 @@
-// Students book slots, for one credit each.
+// Students book slots, for one credit each, and either side can cancel.
 import error
 import json { Json }
 import sql { Row }
@@ -7,7 +7,7 @@ import server/http { Created }
 import server/owned
 import server/row
 import server/verbs { Verbs }
-import ./access { Student, User }
+import ./access { Party, Student, User }
 import ./packs
 import ./rules
 import ./slots { Slot }
@@ -16,6 +16,7 @@ pub fn add_routes(edit router: http.Router<Text>) {
   router.change("POST /bookings", book)
   router.read("GET /bookings", list_bookings)
   router.query("GET /bookings/:id", show_booking)
+  router.change("POST /bookings/:id/cancel", cancel)
 }
 
 data Booking is Json, Row {
@@ -27,7 +28,9 @@ data Booking is Json, Row {
   ends_at: Moment,
   pack_id: Int,
   credit_id: Int,
+  status: rules.Status,
   booked_at: Moment,
+  canceled_at: Moment?,
 }
 
 data NewBooking is Json { slot_id: Int }
@@ -63,8 +66,8 @@ fn book(student: Student, edit tx: Tx, new: NewBooking) -> Created<Booking> {
 }
 
 fn has_lesson_during(edit tx: Tx, student: Student, slot: Slot) -> Bool {
-  overlapping =
-    access.own_bookings(student).where("starts_at < {slot.ends_at} and ends_at > {slot.starts_at}")
+  overlapping = access.own_bookings(student)
+    .where("status = 'booked' and starts_at < {slot.ends_at} and ends_at > {slot.starts_at}")
   tx.one<Int>("select id from {overlapping} limit 1") is not none
 }
 
@@ -80,4 +83,34 @@ fn list_bookings(user: User, filter: Filter, paging: owned.Wanted<100>) -> Page<
   if filter.tutor_id is some(id) { bookings = bookings.where("tutor_id = {id}") }
   if filter.from is some(from) { bookings = bookings.where("starts_at >= {from}") }
   db.page<Booking>(bookings, "starts_at, id", paging.page())
+}
+
+fn cancel(party: Party, edit tx: Tx, id: Int) -> Booking {
+  now = Clock.now()
+  bookings = access.bookings_of(party)
+  booking = error.found(tx.find<Booking>(bookings, id))
+  credit_row = access.credit_paid_for(party, booking.id)
+  credit = row.required(tx.find<rules.Credit>(credit_row, booking.credit_id))
+
+  lesson = rules.Lesson {
+    status: booking.status,
+    starts_at: booking.starts_at,
+    credit_expires_at: credit.expires_at,
+  }
+
+  after = rules.cancel(lesson, party.side, now) catch refusal {
+    fail match refusal {
+      :already_canceled =>
+        error.conflict("That lesson is already canceled.", code: "already_canceled")
+      :started => error.conflict("That lesson has started.", code: "started")
+    }
+  }
+
+  canceled = Booking { ..booking, status: after.status, canceled_at: now }
+  tx.save(bookings, booking, canceled)
+  tx.save(credit_row, credit, rules.Credit { ..credit, expires_at: after.credit_expires_at })
+
+  // A tutor who cancels can't teach then, so the time isn't offered to anyone else.
+  if party.as_tutor() is some(tutor) { slots.withdraw(edit tx, tutor, booking.slot_id) }
+  canceled
 }

@@ -75,16 +75,21 @@ pub Migrations is db.Schema {
           ends_at timestamptz not null,
           pack_id bigint not null,
           credit_id bigint not null,
+          status text not null default 'booked' check (
+            status in ('booked', 'canceled_with_notice', 'canceled_late', 'canceled_by_tutor')),
+          holds_credit boolean not null
+            generated always as (status in ('booked', 'canceled_late')) stored,
           booked_at timestamptz not null,
+          canceled_at timestamptz check ((canceled_at is null) = (status = 'booked')),
           foreign key (slot_id, tutor_id, starts_at, ends_at)
             references slot (id, tutor_id, starts_at, ends_at),
           constraint paid_with_own_credit foreign key (student_id, pack_id, credit_id)
             references credit (student_id, pack_id, id),
           constraint student_in_one_place exclude using gist (
             int8range(student_id, student_id, '[]') with &&,
-            tstzrange(starts_at, ends_at) with &&));
-        create unique index credit_spent_once on booking (credit_id);
-        create unique index slot_booked_once on booking (slot_id);
+            tstzrange(starts_at, ends_at) with &&) where (status = 'booked'));
+        create unique index credit_spent_once on booking (credit_id) where holds_credit;
+        create unique index slot_booked_once on booking (slot_id) where status = 'booked';
         create index booking_by_start on booking (starts_at, id);
         create index booking_by_student on booking (student_id, starts_at, id);
         create index booking_by_tutor on booking (tutor_id, starts_at, id)
@@ -94,6 +99,12 @@ pub Migrations is db.Schema {
       "credit_valid_at_lesson",
       "booking",
       "new.starts_at < (select expires_at from credit where id = new.credit_id)",
+    ),
+    db_rules.on_update("cancellation_is_final", "booking", "old.status = 'booked'"),
+    db_rules.on_update(
+      "credit_keeps_pack_and_life",
+      "credit",
+      "new.pack_id = old.pack_id and new.expires_at >= old.expires_at",
     ),
   ]
 }

@@ -17,7 +17,7 @@ pub fn add_routes(edit router: http.Router<Text>) {
   router.query("GET /packs/:id", show_pack)
 }
 
-type State = available | spent | expired
+type State = available | spent | forfeited | expired
 
 // A credit starts with its pack's expiration, but has its own, so that it can be extended alone.
 data Credit is Json, Row { id: Int, pack_id: Int, expires_at: Moment, state: State }
@@ -28,12 +28,13 @@ fn credits(user: User, now: Moment) -> sql.Rows<Credit> {
   """
     select credit.id, credit.pack_id, credit.expires_at,
       case
-        when booking.id is not null then 'spent'
+        when booking.status = 'booked' then 'spent'
+        when booking.id is not null then 'forfeited'
         when credit.expires_at <= {now} then 'expired'
         else 'available'
       end as state
     from {access.visible_credits(user)}
-    left join {access.visible_bookings(user)} on booking.credit_id = credit.id
+    left join {access.visible_bookings(user)} on booking.credit_id = credit.id and booking.holds_credit
     """
 }
 

@@ -1,4 +1,5 @@
 // The school's rules about credits. They use no database and no clock, so they can be proved.
+import json { Json }
 import sql { Row }
 
 pub data Credit { id: Int, pack_id: Int, expires_at: Moment }
@@ -16,4 +17,62 @@ pub fn credit_for(unused: [Credit], lesson_starts_at: Moment) -> Credit? {
   }
 
   unused.filter(credit => lesson_starts_at < credit.expires_at).min_by(credit => credit.expires_at)
+}
+
+// Only `canceled_with_notice` and `canceled_by_tutor` give the credit back. The booking table's
+// `holds_credit` column says so.
+pub type Status = booked | canceled_with_notice | canceled_late | canceled_by_tutor
+pub Status is Json
+pub Status is Row
+
+pub type Side = student | tutor
+pub type Refusal = already_canceled | started
+
+// All that a cancellation goes by or changes: one booking, and the credit that paid for it.
+pub data Lesson { status: Status, starts_at: Moment, credit_expires_at: Moment }
+
+const notice_period = 24h
+const extension = 24h * 14
+
+const year_10000 = Moment.from_seconds(253_402_300_800)
+
+// Returns the lesson as it is after the cancellation.
+pub fn cancel(lesson: Lesson, by: Side, now: Moment) -> Lesson {
+  // A lesson can be canceled once, at any time before it starts.
+  claim succeeds == (lesson.status == :booked and now < lesson.starts_at)
+
+  claim if succeeds and by == :student {
+    result.credit_expires_at == lesson.credit_expires_at
+      and result.status
+        == if lesson.starts_at - now >= 24h { :canceled_with_notice } else { :canceled_late }
+  }
+
+  claim if succeeds and by == :tutor { result.status == :canceled_by_tutor }
+
+  // The limit is there because a Moment can't grow forever.
+  claim if succeeds and by == :tutor and lesson.credit_expires_at < year_10000 {
+    result.credit_expires_at - lesson.credit_expires_at == 336h
+  }
+
+  // No cancellation shortens a credit's life, or gives back one that has already expired.
+  claim if succeeds { result.credit_expires_at >= lesson.credit_expires_at }
+  claim if succeeds and lesson.starts_at < lesson.credit_expires_at {
+    now < result.credit_expires_at
+  }
+
+  if lesson.status != :booked { fail Refusal.already_canceled }
+  if now >= lesson.starts_at { fail Refusal.started }
+
+  match by {
+    :student if lesson.starts_at - now >= notice_period => Lesson {
+      ..lesson,
+      status: :canceled_with_notice,
+    }
+    :student => Lesson { ..lesson, status: :canceled_late }
+    :tutor => Lesson {
+      ..lesson,
+      status: :canceled_by_tutor,
+      credit_expires_at: lesson.credit_expires_at + extension,
+    }
+  }
 }

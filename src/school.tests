@@ -89,3 +89,7 @@ pub fn post_booking(client: TestClient, slot_id: Int) -> Reply {
 }
 
 pub fn Person.book(self, slot_id: Int) -> Reply { post_booking(@client, slot_id) }
+
+pub fn Person.cancel(self, booking_id: Int) -> Reply {
+  @client.post("/bookings/{booking_id}/cancel", "")
+}

@@ -48,11 +48,14 @@ fn list_open_slots(user: User, filter: Filter, paging: owned.Wanted<100>) -> Pag
 }
 
 fn withdraw_slot(tutor: Tutor, edit tx: Tx, id: Int) {
-  slots = access.own_slots(tutor)
-  slot = error.found(tx.find<Slot>(slots, id))
+  slot = error.found(tx.find<Slot>(access.own_slots(tutor), id))
   if access.is_slot_booked(edit tx, slot.id) {
     fail error.conflict("That slot is booked.", code: "slot_taken")
   }
 
-  tx.must_change("update {slots} set is_withdrawn = true where id = {slot.id}")
+  withdraw(edit tx, tutor, slot.id)
+}
+
+pub fn withdraw(edit tx: Tx, tutor: Tutor, id: Int) {
+  tx.must_change("update {access.own_slots(tutor)} set is_withdrawn = true where id = {id}")
 }
