@@ -106,5 +106,12 @@ pub Migrations is db.Schema {
       "credit",
       "new.pack_id = old.pack_id and new.expires_at >= old.expires_at",
     ),
+    db.step(
+      "index_for_expiring_credits",
+      """
+        create index credit_by_expiry on credit (expires_at);
+        create index booking_in_order_made on booking (student_id, id)
+        """,
+    ),
   ]
 }

@@ -14,6 +14,7 @@ import ./accounts
 import ./bookings
 import ./database
 import ./packs
+import ./reports
 import ./slots
 
 fn add_routes(edit router: http.Router<Text>) {
@@ -21,6 +22,7 @@ fn add_routes(edit router: http.Router<Text>) {
   packs.add_routes(edit router)
   slots.add_routes(edit router)
   bookings.add_routes(edit router)
+  reports.add_routes(edit router)
   router.health("/healthz", () => true)
 }
 

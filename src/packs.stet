@@ -17,16 +17,23 @@ pub fn add_routes(edit router: http.Router<Text>) {
   router.query("GET /packs/:id", show_pack)
 }
 
-type State = available | spent | forfeited | expired
+pub type State = available | spent | forfeited | expired
 
 // A credit starts with its pack's expiration, but has its own, so that it can be extended alone.
-data Credit is Json, Row { id: Int, pack_id: Int, expires_at: Moment, state: State }
+pub data Credit is Json, Row {
+  id: Int,
+  pack_id: Int,
+  student_id: Int,
+  expires_at: Moment,
+  state: State,
+}
+
 data Pack is Json, Row { id: Int, student_id: Int, issued_at: Moment, expires_at: Moment }
 
 // The credits that this user can see. This is the one place that works out a credit's state.
 fn credits(user: User, now: Moment) -> sql.Rows<Credit> {
   """
-    select credit.id, credit.pack_id, credit.expires_at,
+    select credit.id, credit.pack_id, credit.student_id, credit.expires_at,
       case
         when booking.status = 'booked' then 'spent'
         when booking.id is not null then 'forfeited'
@@ -38,12 +45,16 @@ fn credits(user: User, now: Moment) -> sql.Rows<Credit> {
     """
 }
 
+// The state implies the test of `expires_at`, which is there so that Postgres can use an index.
+pub fn available_credits(user: User, now: Moment) -> sql.Rows<Credit> {
+  credits(user, now).where("state = 'available' and expires_at > {now}")
+}
+
 // Credits that expire together are as good as each other, so this returns only the oldest of each.
 pub fn credits_to_choose_from(edit tx: Tx, student: Student, now: Moment) -> List<rules.Credit> {
   tx.all<rules.Credit>("""
     select distinct on (expires_at) id, pack_id, expires_at
-    from {credits(student.as_user(), now)} credit
-    where state = 'available'
+    from {available_credits(student.as_user(), now)} credit
     order by expires_at, id
     """)
 }
