@@ -8,6 +8,7 @@ import sql { Row }
 import server/auth
 import server/db { Tx }
 import server/http { SignedIn, Staff }
+import server/rate
 import server/row_ids { Id }
 import server/tables
 import server/verbs { NoDatabase }
@@ -67,10 +68,15 @@ pub User is verbs.Caller<Text> {
 
 pub fn admin_as_user(_: Admin) -> User { User { who: :admin } }
 
+// Every write by a student or a tutor takes one of the next three callers. Canceled bookings and
+// withdrawn slots are kept, so without a quota one account could fill the database.
+const write_quota = rate.Rate { name: "writes", n: 5_000, per: 24h }
+
 pub check Student { pub id: Int }
 
 pub Student is verbs.Caller<Text> {
   checks = ["student"]
+  fn enter(by: SignedIn<Text>, _request: http.Request) { rate.enforce(write_quota, by.id) }
   fn admit(take by: SignedIn<Text>, _given: (), edit _tx: NoDatabase) -> Student {
     :student(id) = who_is(by) else fail error.forbidden("Only a student can do that.")
     Student { id }
@@ -83,6 +89,7 @@ pub check Tutor { pub id: Int }
 
 pub Tutor is verbs.Caller<Text> {
   checks = ["tutor"]
+  fn enter(by: SignedIn<Text>, _request: http.Request) { rate.enforce(write_quota, by.id) }
   fn admit(take by: SignedIn<Text>, _given: (), edit _tx: NoDatabase) -> Tutor {
     :tutor(id) = who_is(by) else fail error.forbidden("Only a tutor can do that.")
     Tutor { id }
@@ -94,6 +101,7 @@ pub check Party { pub side: Side, id: Int }
 
 pub Party is verbs.Caller<Text> {
   checks = ["student or tutor"]
+  fn enter(by: SignedIn<Text>, _request: http.Request) { rate.enforce(write_quota, by.id) }
   fn admit(take by: SignedIn<Text>, _given: (), edit _tx: NoDatabase) -> Party {
     match who_is(by) {
       :student(id) => Party { side: :student, id }

@@ -1,6 +1,8 @@
 import keys
 import server/scenarios { anonymous }
-import ./school { admin, column, post_account, student, tutor, with_server, with_token }
+import ./school {
+  admin, column, march, post_account, post_slot, student, tutor, with_server, with_token,
+}
 
 with scenarios, Keys, keys.KeyChecks = school.fake_keys()
 
@@ -40,5 +42,16 @@ test "everyone sees the tutors, and only the administrator sees every student" {
     expect column(ann.client.get("/accounts?role=tutor"), "name") == "Tom"
     expect column(tom.client.get("/accounts"), "name") == "Tom"
     expect column(admin().get("/accounts?role=student"), "name") == "Ann Bo"
+  })
+}
+
+test "an account that has used up its writes for the day can still read" {
+  set_time_limit(120s)
+  with_server(() => {
+    (tom, una) = (tutor("Tom"), tutor("Una"))
+    for _ in 0..5_000 { expect tom.client.post("/slots", "").status() == 400 }
+    expect post_slot(tom.client, march(5)).status() == 429
+    expect tom.client.get("/slots").status() == 200
+    expect post_slot(una.client, march(5)).status() == 201
   })
 }
