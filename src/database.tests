@@ -1,0 +1,51 @@
+// The database refuses what no route should do, in case a later one tries.
+import keys
+import sql
+import server/scenarios
+import server/test_db
+import ./school { march, student, tutor, with_server }
+
+with scenarios, Keys, keys.KeyChecks = school.fake_keys()
+
+// Returns what the database says against a statement, or "saved".
+fn outcome(statement: Sql) -> Text {
+  with db.Pool = db.new_pool(), db.Db = test_db.of_scene() {
+    db.transaction(tx => tx.execute(db.unchecked(statement))) catch e {
+      return e.operator_message()
+    }
+  }
+
+  "saved"
+}
+
+fn force_booking(student_id: Int, slot_id: Int, credit_id: Int) -> Text {
+  outcome("""
+    insert into booking (slot_id, student_id, tutor_id, starts_at, ends_at, pack_id, credit_id, booked_at)
+    select slot.id, {student_id}, tutor_id, starts_at, ends_at, pack_id, credit.id, now()
+    from slot, credit where slot.id = {slot_id} and credit.id = {credit_id}
+    """)
+}
+
+test "the database refuses writes that would break the rules" {
+  with_server(() => {
+    (ann, bo, tom, una) = (student("Ann"), student("Bo"), tutor("Tom"), tutor("Una"))
+    _ = (ann.buy(3, march(10)), bo.buy(1, march(10)))
+    (spent, forfeited, unused, bos) = (1, 2, 3, 4)
+    (booked, open) = (tom.offer(march(3)), tom.offer(march(4)))
+    expect ann.book(booked).int_at("credit_id") == spent
+    expect ann.cancel(ann.book(tom.offer(march(1, 12))).int_at("id")).int_at("credit_id")
+      == forfeited
+
+    expect force_booking(ann.id, open, each(spent, forfeited)).contains("credit_spent_once")
+    expect force_booking(ann.id, open, bos).contains("paid_with_own_credit")
+    expect force_booking(ann.id, tom.offer(march(10)), unused).contains("credit_valid_at_lesson")
+    expect force_booking(bo.id, booked, bos).contains("slot_booked_once")
+    expect force_booking(ann.id, una.offer(march(3)), unused).contains("student_in_one_place")
+    expect outcome(
+      "update booking set status = 'canceled_with_notice' where status = 'canceled_late'"
+    ).contains("cancellation_is_final")
+    expect outcome("update credit set expires_at = {march(9)}")
+      .contains("credit_keeps_pack_and_life")
+    expect force_booking(ann.id, open, unused) == "saved"
+  })
+}

@@ -1,0 +1,75 @@
+// Tests of the whole server, which cover every route.
+import keys
+import server/access_test { Customer }
+import server/request_search
+import server/scenarios
+import server/test_db
+import ./school { admin, credits_in, march, post_booking, student, tutor, with_server }
+
+with scenarios, Keys, keys.KeyChecks = school.fake_keys()
+
+// A customer is a student and their tutor. A tutor's name is public, so it isn't the customer's.
+fn set_up_customer(name: Str) -> Customer {
+  (pupil, teacher) = (student(name), tutor("A tutor"))
+  _ = (pupil.buy(4, march(10)), pupil.buy(2, march(20)))
+  offers = [3, 4, 5, 6, 7, 8].map(day => teacher.offer(march(day)))
+  ids = offers[..3].map(slot => pupil.book(slot).int_at("id"))
+  _ = (pupil.cancel(ids[0]), teacher.client.delete("/slots/{offers[5]}"))
+  for path in ["/accounts", "/packs", "/slots", "/bookings"] {
+    _ = pupil.client.get("{path}?after={pupil.client.get("{path}?limit=1").text_at("next")}")
+  }
+
+  people = [copy pupil.client, copy teacher.client]
+  Customer {
+    people: copy people,
+    staff: [admin()],
+    staff_only: ["POST /accounts/*", "POST /packs", "/reports/*"],
+    refused: [(pupil.client, "POST DELETE /slots/*"), (teacher.client, "POST /bookings")],
+    never_changes: [
+      (people, "select id, name, role, token_hash::text from account order by id"),
+      (people, "select * from pack order by id"),
+      ([pupil.client], "select * from credit order by id"),
+    ],
+  }
+}
+
+test "each route keeps customers apart" {
+  set_time_limit(5m)
+  access_test.run(
+    with_server,
+    set_up_customer,
+    [
+      // Everyone sees the tutors and their open slots, and any student may book one.
+      :shared_reply("GET /accounts"),
+      :shared_reply("GET /slots"),
+      :shared_input("GET /slots", "tutor_id"),
+      :shared_input("POST /bookings", "slot_id"),
+    ],
+    read_rows: test_db.rows,
+  )
+}
+
+test "no request panics or breaks one of the database's rules" (seed: request_search.Seed) {
+  set_time_limit(5m)
+  request_search.run(with_server, seed, set_up_customer)
+}
+
+test "whatever fails, retries spend one credit and extend it once" {
+  set_time_limit(5m)
+  with_server(() => {
+    (ann, tom) = (student("Ann"), tutor("Tom"))
+    (pack, slot) = (ann.buy(2, march(10)), tom.offer(march(5)))
+    booker = ann.client.with_header("idempotency-key", "book")
+    canceler = tom.client.with_header("idempotency-key", "cancel")
+    simulate(() => {
+      if post_booking(booker, slot).end is :status(201) {
+        _ = canceler.post("/bookings/1/cancel", "")
+      }
+    })
+
+    id = post_booking(booker, slot).int_at("id")
+    expect canceler.post("/bookings/{id}/cancel", "").status() == 200
+    expect ann.client.get("/bookings").int_at("items.size") == 1
+    expect credits_in(pack) == "available 03-24, available 03-10"
+  })
+}
