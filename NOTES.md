@@ -14,3 +14,15 @@
 5. Nobody is booked for two lessons at once.
 6. Only the administrator issues credits. Other students can't see my packs or lessons, and only my tutor and I can cancel a lesson.
 7. The administrator's report has every student whose unused credits are about to expire, and nobody else.
+
+## Other rules
+- Of credits that expire at the same instant, the one that was issued first is used first.
+- A credit keeps an extension if the student later cancels with notice, and each cancellation by a tutor adds another. A pack's own `expires_at` never changes.
+- A credit counts as spent from the moment that it's booked, so the report leaves it out. Existing bookings aren't moved to a sooner-expiring credit that's issued or returned later.
+- A credit that was forfeited stays so, even if the tutor then withdraws the slot.
+- A slot can be booked until it starts. If that's under 24 hours away, the student can't cancel without forfeiting the credit.
+- One lesson may start at the instant that another ends.
+- A tutor sees the names of the students who have ever booked them, and none of their packs. A student sees no other student. Someone else's pack or booking gets 404.
+- The administrator has no account, and can't book or cancel. Accounts and packs can't be edited or deleted. Tokens don't expire, so to lock someone out, replace theirs.
+- A name has 1 to 100 characters. A pack has 1 to 1,000 credits, and expires in the next 100 years. A slot lasts 5 to 480 minutes, and starts in the next two years. The report looks 1 to 36,525 days ahead.
+- A student or a tutor may send 5,000 writes in 24 hours, and then gets 429. Each copy of the server counts for itself, and forgets when it restarts.

@@ -1,3 +1,67 @@
 # Lesson pack credit service
 
 An HTTP service on Postgres, where students book tutors with lesson credits that expire.
+
+- The administrator adds students and tutors, hands out their tokens, and issues packs of credits.
+- Tutors offer slots. Booking one takes the student's soonest-expiring credit that's still valid when the lesson starts.
+- A student who cancels **at least 24 hours** ahead gets the credit back, in its own pack and with its expiration unchanged. Any later, it's forfeited. Either way the slot reopens.
+- If the tutor cancels, the credit comes back with **14 days** added to its expiration, and the slot is withdrawn. The rest of the pack isn't extended.
+
+## Running it
+
+Build it with `stet release`, which writes the program to out/. It needs Postgres 14 or later, and creates its own tables. Any number of copies can share the database.
+
+    export DATABASE_URL=postgres://app:secret@localhost/school
+    export ADMIN_TOKEN=$(openssl rand -hex 16)
+    out/main &    # listens on 127.0.0.1:8080, unless you set HOST and PORT
+
+If it's called by a domain name, list that in `HOSTS`. Then, with curl, jq and GNU date:
+
+    api() { token=$1 path=$2; shift 2; curl -s "127.0.0.1:${PORT:-8080}$path" -H "Authorization: Bearer $token" "$@"; }
+    in_days() { date -u -d "+$1 days" +%FT%TZ; }
+
+    api $ADMIN_TOKEN /accounts --json '{"name": "Ann", "role": "student"}'
+    api $ADMIN_TOKEN /accounts --json '{"name": "Tom", "role": "tutor"}'
+    ANN=$(api $ADMIN_TOKEN /accounts/1/token -X POST | jq -r .token)
+    TOM=$(api $ADMIN_TOKEN /accounts/2/token -X POST | jq -r .token)
+
+    api $ADMIN_TOKEN /packs --json '{"student_id": 1, "size": 3, "expires_at": "'$(in_days 10)'"}'
+    api $TOM /slots --json '{"starts_at": "'$(in_days 3)'", "minutes": 60}'
+    api $ANN /bookings --json '{"slot_id": 1}'
+    api $TOM /bookings/1/cancel -X POST
+    api $ANN /packs/1                             # one credit now outlives the other two
+    api $ADMIN_TOKEN /reports/expiring-credits    # Ann has two about to expire, and last booked Tom
+
+## Routes
+
+| Route | Who | What it does |
+|-|-|-|
+| `POST /accounts` | admin | Adds `{name, role}`, where the role is `student` or `tutor` |
+| `POST /accounts/:id/token` | admin | Makes a token, which is shown once, and ends the last one |
+| `GET /accounts?role=` | all | Lists the tutors, and the students that the caller may see |
+| `GET /me` | student, tutor | Shows the caller's account |
+| `POST /packs` | admin | Issues `{student_id, size, expires_at}` |
+| `GET /packs?student_id=` | its student, admin | Lists packs, with how many credits are `available` |
+| `GET /packs/:id` | its student, admin | Shows each credit's expiration and state: `available`, `spent`, `forfeited` or `expired` |
+| `POST /slots` | tutor | Offers `{starts_at, minutes}` |
+| `GET /slots?tutor_id=&from=` | all | Lists open slots, soonest first |
+| `DELETE /slots/:id` | its tutor | Withdraws a slot that isn't booked |
+| `POST /bookings` | student | Books `{slot_id}` |
+| `GET /bookings?student_id=&tutor_id=&from=`, `GET /bookings/:id` | either side, admin | Shows bookings, with their status: `booked`, `canceled_with_notice`, `canceled_late` or `canceled_by_tutor` |
+| `POST /bookings/:id/cancel` | either side | Cancels a lesson that hasn't started |
+| `GET /reports/expiring-credits?within_days=14` | admin | Lists the students whose unused credits expire within that time, most urgent first, each with the tutor they last booked |
+| `GET /healthz` | anyone | Says that the server is up |
+
+Times are RFC 3339, and every query parameter is optional. A list is `{items, next}`, with up to 100 items or `limit`. Pass `next` as `after` for the following page. To retry a write safely, send it with an `Idempotency-Key` header.
+
+A refusal is `{error}`. The school's own also have a `code`: `bad_expiry` or `bad_start` with a 400, and `no_credit`, `slot_taken`, `student_busy`, `tutor_busy`, `started` or `already_canceled` with a 409. NOTES.md has the limits and the open questions.
+
+## What's proved and what's tested
+
+**Proved,** for every input of the two decisions in src/rules.stet:
+- Of the credits that were found for a student, a booking takes the soonest-expiring one that's valid when the lesson starts, and finds none only if none is valid. Finding the student's unused credits is only tested.
+- A lesson can be canceled exactly if it's still booked and hasn't started. A student's cancellation counts as late exactly if it gives under 24 hours' notice, and leaves the credit's expiration alone. A tutor's is never late, and adds exactly 14 days to any expiration before the year 10000. No cancellation shortens a credit's life, and a credit that was valid for the lesson hasn't expired when it's canceled. Saving that outcome, and so freeing or forfeiting the credit, is only tested.
+
+**Checked by the database on every write:** no credit is spent twice, or spent again once it's forfeited. A booking has one of its student's own credits, which is valid when the lesson starts. Nobody has two lessons at once. A cancellation is final. A credit never changes pack or expires sooner.
+
+**Only tested:** sign-in and who may see or change what, that an extension leaves the rest of the pack alone, the report, and the quota. The tests compare the server with a plain model of the school, retry through crashes and lost replies, and race two real copies of it on one database.

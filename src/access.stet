@@ -16,7 +16,7 @@ import ./rules { Side }
 
 // ## Callers
 
-// The library knows a role by its position, and takes the last for staff.
+// The library ranks roles by position, and takes any from `admin` on for staff, so keep that last.
 pub type Role = student | tutor | admin
 pub Role is Json
 pub Role is Row
