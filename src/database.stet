@@ -111,5 +111,17 @@ pub Migrations is db.Schema {
         create index booking_in_order_made on booking (student_id, id)
         """,
     ),
+    // The steps that are `ignorable` only enforce what every earlier build already does.
+    //
+    // Only slots that are on offer are kept from overlapping, so it takes this rule too to keep a
+    // tutor from having two lessons at once.
+    db_rules.always(
+      "booked_slot_is_offered",
+      "slot",
+      """
+        not is_withdrawn
+          or not exists (select 1 from booking where slot_id = slot.id and status = 'booked')
+        """,
+    ).ignorable(),
   ]
 }

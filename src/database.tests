@@ -49,3 +49,20 @@ test "the database refuses writes that would break the rules" {
     expect force_booking(ann.id, open, unused) == "saved"
   })
 }
+
+test "the database keeps a tutor from having two lessons at once" {
+  with_server(() => {
+    (ann, bo, tom) = (student("Ann"), student("Bo"), tutor("Tom"))
+    _ = (ann.buy(1, march(10)), bo.buy(1, march(10)))
+    (withdrawn, bos_credit) = (tom.offer(march(3)), 2)
+    expect tom.client.delete("/slots/{withdrawn}").status() == 204
+    booked = tom.offer(march(3) + 30m)
+    expect ann.book(booked).status() == 201
+
+    expect force_booking(bo.id, withdrawn, bos_credit).contains("booked_slot_is_offered")
+    expect outcome("update slot set is_withdrawn = true where id = {booked}")
+      .contains("booked_slot_is_offered")
+    expect outcome("update slot set is_withdrawn = false where id = {withdrawn}")
+      .contains("tutor_in_one_place")
+  })
+}
