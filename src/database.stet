@@ -123,5 +123,18 @@ pub Migrations is db.Schema {
           or not exists (select 1 from booking where slot_id = slot.id and status = 'booked')
         """,
     ).ignorable(),
+    // Either of these would free a credit that's spent or forfeited.
+    db_rules.on_delete("booking_is_kept", "booking", "false").ignorable(),
+    db_rules.on_update(
+      "booking_keeps_its_terms",
+      "booking",
+      """
+        (new.id, new.slot_id, new.student_id, new.credit_id, new.booked_at)
+          = (old.id, old.slot_id, old.student_id, old.credit_id, old.booked_at)
+        """,
+    ).ignorable(),
+    // A pack can't be deleted either, since its credits refer to it.
+    db_rules.on_delete("credit_is_kept", "credit", "false").ignorable(),
+    db_rules.on_update("pack_never_changes", "pack", "false").ignorable(),
   ]
 }

@@ -3,7 +3,7 @@ import keys
 import sql
 import server/scenarios
 import server/test_db
-import ./school { march, student, tutor, with_server }
+import ./school { credits_in, march, student, tutor, with_server }
 
 with scenarios, Keys, keys.KeyChecks = school.fake_keys()
 
@@ -64,5 +64,37 @@ test "the database keeps a tutor from having two lessons at once" {
       .contains("booked_slot_is_offered")
     expect outcome("update slot set is_withdrawn = false where id = {withdrawn}")
       .contains("tutor_in_one_place")
+  })
+}
+
+test "the database won't free a credit by deleting or changing its booking" {
+  with_server(() => {
+    (ann, tom) = (student("Ann"), tutor("Tom"))
+    (pack, unused) = (ann.buy(3, march(10)), 3)
+    booked = ann.book(tom.offer(march(3))).int_at("id")
+    forfeited = ann.cancel(ann.book(tom.offer(march(1, 12))).int_at("id")).int_at("id")
+    too_late = tom.offer(march(11))
+    for id in [booked, forfeited] {
+      expect outcome("delete from booking where id = {id}").contains("booking_is_kept")
+    }
+
+    expect outcome("update booking set credit_id = {unused} where id = {booked}")
+      .contains("booking_keeps_its_terms")
+    expect outcome("""
+      update booking set (slot_id, starts_at, ends_at) =
+        (select id, starts_at, ends_at from slot where id = {too_late})
+      where id = {booked}
+      """)
+      .contains("booking_keeps_its_terms")
+    expect credits_in(pack) == "spent 03-10, forfeited 03-10, available 03-10"
+  })
+}
+
+test "the database won't take away a credit, or change a pack" {
+  with_server(() => {
+    _ = student("Ann").buy(1, march(10))
+    expect outcome("delete from credit").contains("credit_is_kept")
+    expect outcome("delete from pack").contains("credit_student_id_pack_id_fkey")
+    expect outcome("update pack set expires_at = {march(24)}").contains("pack_never_changes")
   })
 }
