@@ -136,5 +136,28 @@ pub Migrations is db.Schema {
     // A pack can't be deleted either, since its credits refer to it.
     db_rules.on_delete("credit_is_kept", "credit", "false").ignorable(),
     db_rules.on_update("pack_never_changes", "pack", "false").ignorable(),
+    // The next two have the notice period and the extension that rules.stet has. To change either,
+    // replace its rule too. They count in hours, since Postgres's days follow its time zone.
+    db_rules.on_update(
+      "cancellation_goes_by_notice",
+      "booking",
+      """
+        new.canceled_at < new.starts_at and (new.status = 'canceled_by_tutor'
+          or (new.status = 'canceled_late') = (new.starts_at - new.canceled_at < interval '24 hours'))
+        """,
+    ).ignorable(),
+    db.step(
+      "index_booking_by_credit",
+      "create index concurrently if not exists booking_by_credit on booking (credit_id)",
+    ),
+    db_rules.always(
+      "credit_extended_by_tutors_only",
+      "credit",
+      """
+        expires_at = (select expires_at from pack where pack.id = credit.pack_id)
+          + interval '336 hours' * (
+            select count(*) from booking where credit_id = credit.id and status = 'canceled_by_tutor')
+        """,
+    ).ignorable(),
   ]
 }

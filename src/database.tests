@@ -3,20 +3,25 @@ import keys
 import sql
 import server/scenarios
 import server/test_db
+import ./rules { Status }
 import ./school { credits_in, march, student, tutor, with_server }
 
 with scenarios, Keys, keys.KeyChecks = school.fake_keys()
 
-// Returns what the database says against a statement, or "saved".
-fn outcome(statement: Sql) -> Text {
+// Returns what the database says against a transaction, or "saved".
+fn outcome_of_all(statements: [Sql]) -> Text {
   with db.Pool = db.new_pool(), db.Db = test_db.of_scene() {
-    db.transaction(tx => tx.execute(db.unchecked(statement))) catch e {
+    db.transaction(tx => {
+      for statement in statements { tx.execute(db.unchecked(statement)) }
+    }) catch e {
       return e.operator_message()
     }
   }
 
   "saved"
 }
+
+fn outcome(statement: Sql) -> Text { outcome_of_all([statement]) }
 
 fn force_booking(student_id: Int, slot_id: Int, credit_id: Int) -> Text {
   outcome("""
@@ -96,5 +101,66 @@ test "the database won't take away a credit, or change a pack" {
     expect outcome("delete from credit").contains("credit_is_kept")
     expect outcome("delete from pack").contains("credit_student_id_pack_id_fkey")
     expect outcome("update pack set expires_at = {march(24)}").contains("pack_never_changes")
+  })
+}
+
+// The scenes that use this have one booking.
+fn cancellation(status: Status, at: Moment) -> Sql {
+  "update booking set status = {status}, canceled_at = {at}"
+}
+
+test "the database only saves a cancellation that fits its notice" {
+  with_server(() => {
+    (ann, tom) = (student("Ann"), tutor("Tom"))
+    _ = (ann.buy(1, march(10)), ann.book(tom.offer(march(5))))
+    deadline = march(4)
+    for (status, at) in [
+      (Status.canceled_late, deadline),
+      (Status.canceled_with_notice, deadline + 1us),
+      (Status.canceled_late, march(5)),
+      (Status.canceled_by_tutor, march(5)),
+    ] {
+      expect outcome(cancellation(status, at)).contains("cancellation_goes_by_notice")
+    }
+
+    expect outcome(
+      each(
+        cancellation(:canceled_with_notice, deadline),
+        cancellation(:canceled_late, deadline + 1us),
+      )
+    ) == "saved"
+  })
+}
+
+fn extension(credit_id: Int, expires_at: Moment) -> Sql {
+  "update credit set expires_at = {expires_at} where id = {credit_id}"
+}
+
+test "the database extends a credit exactly when its lesson's tutor cancels" {
+  with_server(() => {
+    (ann, tom) = (student("Ann"), tutor("Tom"))
+    (pack, _) = (ann.buy(2, march(10)), ann.book(tom.offer(march(5))))
+    (spent, other) = (1, 2)
+    by_tutor = cancellation(:canceled_by_tutor, march(2))
+    two_weeks_more = extension(spent, march(24))
+    wrong: List<List<Sql>> = [
+      [two_weeks_more],
+      [by_tutor],
+      [by_tutor, extension(spent, march(24) + 1us)],
+      [by_tutor, extension(other, march(24))],
+      [by_tutor, two_weeks_more, extension(other, march(24))],
+      [cancellation(:canceled_with_notice, march(2)), two_weeks_more],
+      [
+        "insert into credit (pack_id, student_id, expires_at) values ({pack}, {ann.id}, {march(11)})",
+      ],
+    ]
+
+    for statements in wrong {
+      expect outcome_of_all(statements).contains("credit_extended_by_tutors_only")
+    }
+
+    expect outcome_of_all([by_tutor, two_weeks_more]) == "saved"
+    expect outcome(extension(spent, march(38))).contains("credit_extended_by_tutors_only")
+    expect credits_in(pack) == "available 03-24, available 03-10"
   })
 }
