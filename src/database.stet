@@ -159,5 +159,24 @@ pub Migrations is db.Schema {
             select count(*) from booking where credit_id = credit.id and status = 'canceled_by_tutor')
         """,
     ).ignorable(),
+    db.step(
+      "index_credit_by_student",
+      """
+        create index concurrently if not exists credit_by_student
+          on credit (student_id, expires_at, id)
+        """,
+    ),
+    // This is only about the moment of booking. A credit that expires sooner may turn up later.
+    db_rules.on_insert(
+      "soonest_credit_first",
+      "booking",
+      """
+        new.credit_id = (
+          select id from credit
+          where student_id = new.student_id and expires_at > new.starts_at and not exists (
+            select 1 from booking where credit_id = credit.id and holds_credit and id <> new.id)
+          order by expires_at, id limit 1)
+        """,
+    ).ignorable(),
   ]
 }

@@ -4,7 +4,7 @@ import sql
 import server/scenarios
 import server/test_db
 import ./rules { Status }
-import ./school { credits_in, march, student, tutor, with_server }
+import ./school { credits_in, march, skip_to, student, tutor, with_server }
 
 with scenarios, Keys, keys.KeyChecks = school.fake_keys()
 
@@ -162,5 +162,25 @@ test "the database extends a credit exactly when its lesson's tutor cancels" {
     expect outcome_of_all([by_tutor, two_weeks_more]) == "saved"
     expect outcome(extension(spent, march(38))).contains("credit_extended_by_tutors_only")
     expect credits_in(pack) == "available 03-24, available 03-10"
+  })
+}
+
+test "the database only lets a booking take the soonest-expiring credit that's unused and valid" {
+  with_server(() => {
+    (ann, bo, tom) = (student("Ann"), student("Bo"), tutor("Tom"))
+    _ = (ann.buy(1, march(30)), ann.buy(3, march(20)), ann.buy(1, march(10)), bo.buy(1, march(15)))
+    (latest, forfeited, returned, newer) = (1, 2, 3, 4)
+    skip_to(march(9, 12))
+    for (day, credit) in [(10, forfeited), (12, returned)] {
+      expect ann.cancel(ann.book(tom.offer(march(day))).int_at("id")).int_at("credit_id") == credit
+    }
+
+    // Ann's last pack expires just as this starts.
+    slot = ann.client.get("/slots").int_at("items.0.id")
+    for credit in [latest, newer] {
+      expect force_booking(ann.id, slot, credit).contains("soonest_credit_first")
+    }
+
+    expect force_booking(ann.id, slot, returned) == "saved"
   })
 }
