@@ -36,9 +36,39 @@ data Booking is Json, Row {
 data NewBooking is Json { slot_id: Int }
 
 fn book(student: Student, edit tx: Tx, new: NewBooking) -> Created<Booking> {
+  // What's saved is for the caller and the slot that they asked for, which hasn't started.
+  claim before save_booking(_, payer, slot, _, booked_at) {
+    payer.id == student.id
+      and last find_offered(id: new.slot_id) returned some(slot)
+      and last Clock.now returned booked_at
+      and booked_at < slot.starts_at
+  }
+
+  // It's paid for with the soonest-expiring valid credit of those that were found for them.
+  claim before save_booking(_, _, slot, credit, _) {
+    any packs.credits_to_choose_from(_, owner, _) returned unused {
+      owner.id == student.id
+        and unused.has(credit)
+        and slot.starts_at < credit.expires_at
+        and not unused.any(other => slot.starts_at < other.expires_at < credit.expires_at)
+    }
+  }
+
+  // A request spends one credit at most, and only succeeds if it has.
+  claim save_booking.calls.size <= 1
+  claim if succeeds { save_booking returned _ }
+
+  // Nobody is turned away without a reason.
+  claim save_booking called
+    or has_lookup_failed()
+    or find_offered(id: new.slot_id) returned none
+    or any find_offered(_, _, id) returned some(slot) {
+      id == new.slot_id and is_unbookable(slot, student)
+    }
+
   now = Clock.now()
-  slot = tx.find<Slot>(access.offered_slots(student), new.slot_id)
-    else fail error.not_found("There's no such slot.")
+  slot =
+    find_offered(edit tx, student, new.slot_id) else fail error.not_found("There's no such slot.")
   if slot.starts_at <= now {
     fail error.conflict("That slot has started.", code: "started")
   }
@@ -53,16 +83,45 @@ fn book(student: Student, edit tx: Tx, new: NewBooking) -> Created<Booking> {
 
   credit = rules.credit_for(packs.credits_to_choose_from(edit tx, student, now), slot.starts_at)
     else fail error.conflict("You have no credit that's valid at that time.", code: "no_credit")
+  Created(save_booking(edit tx, student, slot, credit, now))
+}
 
-  // After those checks, the row can only conflict with one that's being added at the same time.
-  // With `on conflict`, Postgres then has this run again, and the checks say what's in the way.
-  Created(row.required(tx.execute_one<Booking>("""
+spec fn has_lookup_failed() -> Bool {
+  find_offered failed
+    or access.is_slot_booked failed
+    or has_lesson_during failed
+    or packs.credits_to_choose_from failed
+}
+
+spec fn is_unbookable(slot: Slot, student: Student) -> Bool {
+  any Clock.now returned now { slot.starts_at <= now }
+    or access.is_slot_booked(slot_id: slot.id) returned true
+    or has_lesson_during(slot: slot) returned true
+    or any packs.credits_to_choose_from(_, owner, _) returned unused {
+      owner.id == student.id and unused.all(credit => credit.expires_at <= slot.starts_at)
+    }
+}
+
+fn find_offered(edit tx: Tx, student: Student, id: Int) -> Slot? {
+  tx.find<Slot>(access.offered_slots(student), id)
+}
+
+// After `book`'s checks, the row can only conflict with one that's being added at the same time.
+// With `on conflict`, Postgres then has `book` run again, and the checks say what's in the way.
+fn save_booking(
+  edit tx: Tx,
+  student: Student,
+  slot: Slot,
+  credit: rules.Credit,
+  now: Moment,
+) -> Booking {
+  row.required(tx.execute_one<Booking>("""
     insert into {access.own_bookings(student)}
       (slot_id, student_id, tutor_id, starts_at, ends_at, pack_id, credit_id, booked_at)
     values ({slot.id}, {student.id}, {slot.tutor_id}, {slot.starts_at}, {slot.ends_at},
       {credit.pack_id}, {credit.id}, {now})
     on conflict do nothing returning *
-    """)))
+    """))
 }
 
 fn has_lesson_during(edit tx: Tx, student: Student, slot: Slot) -> Bool {
