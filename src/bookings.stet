@@ -145,12 +145,49 @@ fn list_bookings(user: User, filter: Filter, paging: owned.Wanted<100>) -> Page<
 }
 
 fn cancel(party: Party, edit tx: Tx, id: Int) -> Booking {
-  now = Clock.now()
-  bookings = access.bookings_of(party)
-  booking = error.found(tx.find<Booking>(bookings, id))
-  credit_row = access.credit_paid_for(party, booking.id)
-  credit = row.required(tx.find<rules.Credit>(credit_row, booking.credit_id))
+  // The decision is about the booking that was asked for and its own credit, by the caller's side,
+  // at the time of the request. What's saved is that decision, and nothing else about them changes.
+  claim before save_cancellation(_, _, booking, canceled, credit, credit_after) {
+    last find_paid(id: id) returned (booking, credit)
+      and any rules.cancel(lesson, by, now) returned decided {
+        lesson.status == booking.status
+          and lesson.starts_at == booking.starts_at
+          and lesson.credit_expires_at == credit.expires_at
+          and by == party.side
+          and last Clock.now returned now
+          and canceled == Booking { ..booking, status: decided.status, canceled_at: now }
+          and credit_after == rules.Credit { ..credit, expires_at: decided.credit_expires_at }
+      }
+  }
 
+  // A student never loses a credit after giving a day's notice, or because of their tutor.
+  claim before save_cancellation(_, _, booking, canceled, _, _) {
+    if canceled.status == :canceled_late {
+      party.side == :student and any Clock.now returned now { booking.starts_at - now < 24h }
+    }
+  }
+
+  // It's saved once, and the reply is what was saved.
+  claim save_cancellation.calls.size <= 1
+  claim if succeeds { save_cancellation(canceled: result) returned _ }
+
+  // A lesson that's still to come can always be canceled.
+  claim save_cancellation called
+    or find_paid failed
+    or any find_paid(_, _, _) returned (booking, _) {
+      booking.status != :booked or any Clock.now returned now { booking.starts_at <= now }
+    }
+
+  // The slot is withdrawn exactly if it's the tutor who cancels.
+  claim before slots.withdraw(_, _, slot_id) {
+    party.side == :tutor
+      and any save_cancellation(booking: booking) returned _ { booking.slot_id == slot_id }
+  }
+
+  claim if succeeds and party.side == :tutor { slots.withdraw returned _ }
+
+  now = Clock.now()
+  (booking, credit) = find_paid(edit tx, party, id)
   lesson = rules.Lesson {
     status: booking.status,
     starts_at: booking.starts_at,
@@ -166,10 +203,29 @@ fn cancel(party: Party, edit tx: Tx, id: Int) -> Booking {
   }
 
   canceled = Booking { ..booking, status: after.status, canceled_at: now }
-  tx.save(bookings, booking, canceled)
-  tx.save(credit_row, credit, rules.Credit { ..credit, expires_at: after.credit_expires_at })
+  credit_after = rules.Credit { ..credit, expires_at: after.credit_expires_at }
+  save_cancellation(edit tx, party, booking, canceled, credit, credit_after)
 
   // A tutor who cancels can't teach then, so the time isn't offered to anyone else.
   if party.as_tutor() is some(tutor) { slots.withdraw(edit tx, tutor, booking.slot_id) }
   canceled
+}
+
+// Finds one of the party's bookings, and the credit that paid for it.
+fn find_paid(edit tx: Tx, party: Party, id: Int) -> (Booking, rules.Credit) {
+  booking = error.found(tx.find<Booking>(access.bookings_of(party), id))
+  credit = tx.find<rules.Credit>(access.credit_paid_for(party, booking.id), booking.credit_id)
+  (booking, row.required(credit))
+}
+
+fn save_cancellation(
+  edit tx: Tx,
+  party: Party,
+  booking: Booking,
+  canceled: Booking,
+  credit: rules.Credit,
+  credit_after: rules.Credit,
+) {
+  tx.save(access.bookings_of(party), booking, canceled)
+  tx.save(access.credit_paid_for(party, booking.id), credit, credit_after)
 }
