@@ -17,6 +17,21 @@ import ./packs
 import ./reports
 import ./slots
 
+// Only these functions write to the school's tables.
+claim never uses Db.write except [
+  accounts.add_account,
+  accounts.replace_token,
+  packs.issue_pack,
+  slots.offer_slot,
+  slots.withdraw,
+  bookings.save_booking,
+  bookings.save_cancellation,
+]
+
+// So no other route can get around what's proved of `book` and `cancel`.
+claim never uses bookings.save_booking except [bookings.book]
+claim never uses bookings.save_cancellation except [bookings.cancel]
+
 fn add_routes(edit router: http.Router<Text>) {
   accounts.add_routes(edit router)
   packs.add_routes(edit router)
