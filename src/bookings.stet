@@ -46,8 +46,9 @@ fn book(student: Student, edit tx: Tx, new: NewBooking) -> Created<Booking> {
 
   // It's paid for with the soonest-expiring valid credit of those that were found for them.
   claim before save_booking(_, _, slot, credit, _) {
-    any packs.credits_to_choose_from(_, owner, _) returned unused {
+    any packs.credits_to_choose_from(_, owner, as_of) returned unused {
       owner.id == student.id
+        and as_of <= slot.starts_at
         and unused.has(credit)
         and slot.starts_at < credit.expires_at
         and not unused.any(other => slot.starts_at < other.expires_at < credit.expires_at)
@@ -97,8 +98,10 @@ spec fn is_unbookable(slot: Slot, student: Student) -> Bool {
   any Clock.now returned now { slot.starts_at <= now }
     or access.is_slot_booked(slot_id: slot.id) returned true
     or has_lesson_during(slot: slot) returned true
-    or any packs.credits_to_choose_from(_, owner, _) returned unused {
-      owner.id == student.id and unused.all(credit => credit.expires_at <= slot.starts_at)
+    or any packs.credits_to_choose_from(_, owner, as_of) returned unused {
+      owner.id == student.id
+        and as_of <= slot.starts_at
+        and unused.all(credit => credit.expires_at <= slot.starts_at)
     }
 }
 
