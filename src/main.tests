@@ -12,9 +12,13 @@ with scenarios, Keys, keys.KeyChecks = school.fake_keys()
 fn set_up_customer(name: Str) -> Customer {
   (pupil, teacher) = (student(name), tutor("A tutor"))
   _ = (pupil.buy(4, march(10)), pupil.buy(2, march(20)))
-  offers = [3, 4, 5, 6, 7, 8].map(day => teacher.offer(march(day)))
+
+  // Keep this before the other offers. If it comes after them, the access test can't try the routes
+  // that write slots against `never_changes`, and only says so in a note.
+  _ = teacher.client.delete("/slots/{teacher.offer(march(2))}")
+  offers = [3, 4, 5, 6, 7].map(day => teacher.offer(march(day)))
   ids = offers[..3].map(slot => pupil.book(slot).int_at("id"))
-  _ = (pupil.cancel(ids[0]), teacher.client.delete("/slots/{offers[5]}"))
+  _ = (pupil.cancel(ids[0]), teacher.cancel(ids[1]))
   for path in ["/accounts", "/packs", "/slots", "/bookings"] {
     _ = pupil.client.get("{path}?after={pupil.client.get("{path}?limit=1").text_at("next")}")
   }
