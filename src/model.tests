@@ -1,37 +1,42 @@
 // Runs generated steps on the server and on a plain model of the school, and compares the two after
 // each. The model is written from the spec and README.md, and calls none of the server's code.
 import keys
-import server/scenarios { Reply }
-import ./school {
-  Person, admin, column, credits_in, march, post_slot, skip_to, student, tutor, with_server,
-}
+import server/scenarios
+import ./school { Person, admin, column, march, post_slot, skip_to, student, tutor, with_server }
 
 with scenarios, Keys, keys.KeyChecks = school.fake_keys()
 
-// The model counts time in half days. The clock is always a little past its `now`, and everything
+// The model counts time in half hours. The clock is always a little past its `now`, and everything
 // else is exactly on a count, so that lessons and expirations often coincide.
-fn moment(half_days: Int) -> Moment { march(1, 9) + 12h * half_days }
+fn moment(half_hours: Int) -> Moment { march(1, 9) + 30m * half_hours }
+
+const day = 48
 
 type Index = Int where 0 <= it <= 1
-type Ahead = Int where 1 <= it <= 6
+type HalfDays = Int where 1 <= it <= 6
+type HalfHours = Int where 0 <= it <= 2
+
+// Times come in clusters, so that lessons often touch or partly overlap, or span an expiration.
+data Ahead { half_days: HalfDays, half_hours: HalfHours }
 
 type Step =
   | buy(student: Index, life: Ahead)
+  | book_earlier_offer(student: Index, slot: u8)
+  | offer_beside(tutor: Index, later_by: HalfHours)
+  | withdraw(tutor: Index, slot: u8)
   | student_cancels(lesson: u8)
   | tutor_cancels(lesson: u8)
+  | wait_half_an_hour
   | wait_half_a_day
   | wait_two_weeks
 
-data ModelCredit { pack: Int, student: Index, expires: Int, used_as: Text? = none }
-data ModelSlot { id: Int, tutor: Index, starts: Int }
+data Span { starts: Int, ends: Int }
 
-data ModelLesson {
-  id: Int,
-  student: Index,
-  slot: ModelSlot,
-  credit: Int,
-  is_canceled: Bool = false,
-}
+fn Span.overlaps(self, other: Span) -> Bool { max(@starts, other.starts) < min(@ends, other.ends) }
+
+data ModelCredit { pack: Int, student: Index, expires: Int, used_as: Text? = none }
+data ModelSlot { id: Int, tutor: Index, span: Span }
+data ModelLesson { id: Int, student: Index, slot: ModelSlot, credit: Int, status: Text = "booked" }
 
 data Model {
   students: List<Person>,
@@ -39,32 +44,56 @@ data Model {
   now: Int = 0,
   credits: List<ModelCredit> = [],
   slots: List<ModelSlot> = [],
+  withdrawn: List<ModelSlot> = [],
   lessons: List<ModelLesson> = [],
 }
 
-fn Model.buy(edit self, who: Index, life: Int) {
-  pack = @students[who].buy(2, moment(@now + life))
-  for _ in 0..2 {
-    @credits.push(ModelCredit { pack, student: who, expires: @now + life })
-  }
+fn Model.time(self, ahead: Ahead) -> Int { @now + ahead.half_days * day / 2 + ahead.half_hours }
+
+fn Model.booked(self) -> List<ModelLesson> { @lessons.filter(lesson => lesson.status == "booked") }
+
+// Small choices, which are the commonest, pick the latest items.
+fn position(choice: u8, size: Int) -> Int { size - 1 - Int(choice) % size }
+
+// ## Steps
+
+fn Model.buy(edit self, who: Index, expires: Int) {
+  pack = @students[who].buy(2, moment(expires))
+  for _ in 0..2 { @credits.push(ModelCredit { pack, student: who, expires }) }
 }
 
-// The tutor offers the time first, unless they already do.
-fn Model.slot_at(edit self, who: Index, starts: Int) -> ModelSlot {
-  if @slots.first_where(slot => slot.tutor == who and slot.starts == starts) is some(slot) {
-    return slot
+// Returns the new slot, or the one that was in its way.
+fn Model.offer(edit self, who: Index, span: Span) -> ModelSlot {
+  reply = post_slot(@tutors[who].client, moment(span.starts), 30 * (span.ends - span.starts))
+  for slot in @slots {
+    if slot.tutor == who and slot.span.overlaps(span) and not @withdrawn.has(slot) {
+      expect reply.text_at("code") == "tutor_busy"
+      return slot
+    }
   }
 
-  slot = ModelSlot { id: @tutors[who].offer(moment(starts)), tutor: who, starts }
+  slot = ModelSlot { id: reply.int_at("id"), tutor: who, span }
   @slots.push(slot)
   slot
+}
+
+fn Model.withdraw(edit self, who: Index, slot: ModelSlot) {
+  reply = @tutors[who].client.delete("/slots/{slot.id}")
+  if slot.tutor != who or @withdrawn.has(slot) {
+    expect reply.status() == 404
+  } else if @booked().any(lesson => lesson.slot == slot) {
+    expect reply.text_at("code") == "slot_taken"
+  } else {
+    expect reply.status() == 204
+    @withdrawn.push(slot)
+  }
 }
 
 fn Model.book(edit self, who: Index, slot: ModelSlot) {
   reply = @students[who].book(slot.id)
   var best: Int? = none
   for i, credit in @credits {
-    if credit.student != who or credit.used_as is not none or credit.expires <= slot.starts {
+    if credit.student != who or credit.used_as is not none or credit.expires <= slot.span.starts {
       continue
     }
 
@@ -72,9 +101,12 @@ fn Model.book(edit self, who: Index, slot: ModelSlot) {
     best = i
   }
 
-  at_that_time =
-    @lessons.filter(lesson => not lesson.is_canceled and lesson.slot.starts == slot.starts)
-  if at_that_time.any(lesson => lesson.slot == slot) {
+  at_that_time = @booked().filter(lesson => lesson.slot.span.overlaps(slot.span))
+  if @withdrawn.has(slot) {
+    expect reply.status() == 404
+  } else if slot.span.starts <= @now {
+    expect reply.text_at("code") == "started"
+  } else if at_that_time.any(lesson => lesson.slot == slot) {
     expect reply.text_at("code") == "slot_taken"
   } else if at_that_time.any(lesson => lesson.student == who) {
     expect reply.text_at("code") == "student_busy"
@@ -88,45 +120,67 @@ fn Model.book(edit self, who: Index, slot: ModelSlot) {
 
 fn Model.cancel(edit self, choice: u8, by_tutor: Bool) {
   if @lessons.is_empty() { return }
-  at = @lessons.size - 1 - Int(choice) % @lessons.size
+  at = position(choice, @lessons.size)
   lesson = @lessons[at]
   canceler = if by_tutor { @tutors[lesson.slot.tutor] } else { @students[lesson.student] }
-  is_allowed = not lesson.is_canceled and lesson.slot.starts > @now
-  expect canceler.cancel(lesson.id).status() == if is_allowed { 200 } else { 409 }
+  reply = canceler.cancel(lesson.id)
+  is_allowed = lesson.status == "booked" and lesson.slot.span.starts > @now
+  expect reply.status() == if is_allowed { 200 } else { 409 }
   if not is_allowed { return }
 
-  @lessons[at].is_canceled = true
-  is_late = not by_tutor and lesson.slot.starts - @now <= 2
+  is_late = not by_tutor and lesson.slot.span.starts - @now <= day
+  @lessons[at].status = if is_late { "canceled_late" } else { "canceled_with_notice" }
   @credits[lesson.credit].used_as = if is_late { "forfeited" } else { none }
   if by_tutor {
-    @credits[lesson.credit].expires += 28
-    @slots.retain(slot => slot != lesson.slot)
+    @lessons[at].status = "canceled_by_tutor"
+    @credits[lesson.credit].expires += 14 * day
+    @withdrawn.push(lesson.slot)
   }
 }
 
-fn Model.wait(edit self, half_days: Int) {
-  @now += half_days
+fn Model.wait(edit self, half_hours: Int) {
+  @now += half_hours
   skip_to(moment(@now) + 1m)
 }
 
+// ## Comparisons
+
 fn Model.compare_packs(self) {
   for pack in @credits.chunks(2) {
-    expect credits_in(pack[0].pack)
-      == pack
-        .map(credit => {
-          unused = if credit.expires > @now { "available" } else { "expired" }
-          expires = "{moment(credit.expires)}"
-          "{credit.used_as else unused} {expires[5..10]}"
-        })
-        .join(", ")
+    reply = admin().get("/packs/{pack[0].pack}")
+    expect reply.int_at("credits.size") == 2
+    for i, credit in pack {
+      unused = if credit.expires > @now { "available" } else { "expired" }
+      expect reply.text_at("credits.{i}.state") == (credit.used_as else unused)
+      expect reply.text_at("credits.{i}.expires_at") == "{moment(credit.expires)}"
+    }
   }
+}
+
+fn Model.compare_open_slots(self, viewer: Person) {
+  open = @slots
+    .filter(slot => slot.span.starts > @now and not @withdrawn.has(slot))
+    .filter(slot => not @booked().any(lesson => lesson.slot == slot))
+    .sorted_by(slot => slot.span.starts)
+  reply = viewer.client.get("/slots")
+  expect column(reply, "id") == open.map(slot => "{slot.id}").join(" ")
+  expect column(reply, "ends_at") == open.map(slot => "{moment(slot.span.ends)}").join(" ")
+}
+
+fn Model.compare_lessons(self, viewer: Person) {
+  own = @lessons
+    .filter(lesson => [@students[lesson.student].id, @tutors[lesson.slot.tutor].id].has(viewer.id))
+    .sorted_by(lesson => lesson.slot.span.starts)
+  reply = viewer.client.get("/bookings")
+  expect column(reply, "id") == own.map(lesson => "{lesson.id}").join(" ")
+  expect column(reply, "status") == own.map(lesson => lesson.status).join(" ")
 }
 
 fn Model.compare_report(self) {
   var lines = List<(Int, Int, Int, Text)>()
   for who, person in @students {
     expiring = @credits.filter(credit => {
-      credit.student == who and credit.used_as is none and @now < credit.expires <= @now + 4
+      credit.student == who and credit.used_as is none and @now < credit.expires <= @now + 2 * day
     })
 
     first = expiring.map(credit => credit.expires).min() else continue
@@ -145,9 +199,37 @@ fn Model.compare_report(self) {
   }
 }
 
-// Each round begins with a booking, so that the other steps have lessons to act on.
-data Round { student: Index, tutor: Index, ahead: Ahead, then: Step }
+// ## The test
+
+// Each round begins with an offer and a booking, so that the other steps have lessons to act on.
+data Round { student: Index, tutor: Index, ahead: Ahead, longer_by: HalfHours, then: Step }
 type Rounds = List<Round> where it.size <= 12
+
+fn Model.play(edit self, round: Round) {
+  starts = @time(round.ahead)
+  slot = @offer(round.tutor, Span { starts, ends: starts + 1 + round.longer_by })
+  @book(round.student, slot)
+  match round.then {
+    :buy(who, life) => @buy(who, @time(life))
+    :book_earlier_offer(who, choice) => @book(who, @slots[position(choice, @slots.size)])
+    :offer_beside(who, later_by) => {
+      beside = @offer(who, Span { starts: starts + later_by - 1, ends: starts + later_by + 1 })
+      @book(round.student, beside)
+    }
+    :withdraw(who, choice) => @withdraw(who, @slots[position(choice, @slots.size)])
+    :student_cancels(choice) => @cancel(choice, by_tutor: false)
+    :tutor_cancels(choice) => @cancel(choice, by_tutor: true)
+    :wait_half_an_hour => @wait(1)
+    :wait_half_a_day => @wait(day / 2)
+    :wait_two_weeks => @wait(14 * day)
+  }
+
+  @compare_packs()
+  @compare_report()
+  @compare_open_slots(@students[round.student])
+  @compare_lessons(@students[round.student])
+  @compare_lessons(@tutors[round.tutor])
+}
 
 test "the server agrees with a plain model of the school" (rounds: Rounds) {
   set_time_limit(5m)
@@ -157,20 +239,7 @@ test "the server agrees with a plain model of the school" (rounds: Rounds) {
       tutors: [tutor("Tom"), tutor("Una")],
     }
 
-    for (who, life) in [(0, 7), (0, 4), (1, 5)] { model.buy(who, life) }
-    for round in rounds {
-      slot = model.slot_at(round.tutor, model.now + round.ahead)
-      model.book(round.student, slot)
-      match round.then {
-        :buy(who, life) => model.buy(who, life)
-        :student_cancels(choice) => model.cancel(choice, by_tutor: false)
-        :tutor_cancels(choice) => model.cancel(choice, by_tutor: true)
-        :wait_half_a_day => model.wait(1)
-        :wait_two_weeks => model.wait(28)
-      }
-
-      model.compare_packs()
-      model.compare_report()
-    }
+    for (who, half_days) in [(0, 7), (0, 4), (1, 5)] { model.buy(who, half_days * day / 2) }
+    for round in rounds { model.play(round) }
   })
 }
