@@ -4,6 +4,7 @@ import json
 import os
 import secrets
 import subprocess
+import threading
 import time
 import urllib.error
 import urllib.request
@@ -17,7 +18,8 @@ NOW = datetime.now(timezone.utc).replace(microsecond=0)
 opener = urllib.request.build_opener(urllib.request.ProxyHandler({}))
 
 
-def call(token, method, path, body=None, copy=0):
+def send(token, method, path, body=None, copy=0):
+    """Returns the reply's status and its JSON."""
     request = urllib.request.Request(
         f"http://127.0.0.1:{PORTS[copy % 2]}{path}",
         data=None if body is None else json.dumps(body).encode(),
@@ -26,11 +28,15 @@ def call(token, method, path, body=None, copy=0):
     )
     try:
         with opener.open(request, timeout=60) as reply:
-            return json.load(reply)
+            return reply.status, json.loads(reply.read() or "{}")
     except urllib.error.HTTPError as refusal:
-        reply = json.load(refusal)
-        assert refusal.code == 409, (path, refusal.code, reply)
-        return reply
+        return refusal.code, json.load(refusal)
+
+
+def call(token, method, path, body=None, copy=0):
+    status, reply = send(token, method, path, body, copy)
+    assert status < 300 or status == 409, (path, status, reply)
+    return reply
 
 
 def wait_until_ready(port):
@@ -66,6 +72,20 @@ def post_at_once(posts):
     """Sends each (token, path, body), to the two copies in turn."""
     with ThreadPoolExecutor(len(posts)) as pool:
         return list(pool.map(lambda i: call(posts[i][0], "POST", *posts[i][1:], i), range(len(posts))))
+
+
+def send_pair(turn, first, second):
+    """Sends one (token, method, path, body) to each copy. The turn says which has a head start."""
+    both_ready = threading.Barrier(2)
+    head_start = (turn % 9 - 4) / 2000
+
+    def send_after(delay, request, copy):
+        both_ready.wait()
+        time.sleep(max(delay, 0))
+        return send(*request, copy)
+
+    with ThreadPoolExecutor(2) as pool:
+        return list(pool.map(send_after, [-head_start, head_start], [first, second], [0, 1]))
 
 
 def outcomes(replies):
@@ -106,6 +126,40 @@ def race_for_an_hour():
     assert outcomes(replies) == {"booked": 1, "student_busy": 5}, replies
 
 
+def race_a_booking_against_a_withdrawal():
+    (di_id, di), (wes_id, wes) = enroll("Di", "student"), enroll("Wes", "tutor")
+    pack, booked = issue(di_id, 90, 30), []
+    for turn in range(90):
+        slot = offer(wes, 48 + turn)
+        (booking, _), (withdrawal, reply) = send_pair(
+            turn, (di, "POST", "/bookings", {"slot_id": slot}), (wes, "DELETE", f"/slots/{slot}", None)
+        )
+        outcome = (booking, withdrawal, reply.get("code"))
+        assert outcome in [(201, 409, "slot_taken"), (404, 204, None)], outcome
+        if booking == 201:
+            booked.append(slot)
+    assert [booking["slot_id"] for booking in call(di, "GET", "/bookings")["items"]] == booked
+    assert call(di, "GET", f"/slots?tutor_id={wes_id}")["items"] == []
+    assert sum(credit["state"] == "spent" for credit in credits_in(pack)) == len(booked)
+
+
+def race_a_booking_against_a_returned_credit():
+    # Either credit is right, and the database's own check mustn't refuse the one that's chosen.
+    _, xan = enroll("Xan", "tutor")
+    for turn in range(45):
+        ed_id, ed = enroll(f"Ed {turn}", "student")
+        sooner, later = issue(ed_id, 1, 10), issue(ed_id, 1, 30)
+        first = call(ed, "POST", "/bookings", {"slot_id": offer(xan, 48 + 2 * turn)})
+        (status, second), (canceled, _) = send_pair(
+            turn,
+            (ed, "POST", "/bookings", {"slot_id": offer(xan, 49 + 2 * turn)}),
+            ([ed, xan][turn % 2], "POST", f"/bookings/{first['id']}/cancel", None),
+        )
+        assert (status, canceled) == (201, 200), (status, canceled, second)
+        for pack in [sooner, later]:
+            assert credits_in(pack)[0]["state"] == ("spent" if pack == second["pack_id"] else "available")
+
+
 def largest_requests():
     (cy_id, cy), (_, vi) = enroll("\U0001f393" * 100, "student"), enroll("Vi", "tutor")
     packs = [issue(cy_id, 1000, 36_524 - i) for i in range(100)]
@@ -127,6 +181,8 @@ try:
     race_for_credits()
     race_for_a_slot()
     race_for_an_hour()
+    race_a_booking_against_a_withdrawal()
+    race_a_booking_against_a_returned_credit()
     largest_requests()
 finally:
     for server in servers:
