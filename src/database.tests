@@ -3,8 +3,9 @@ import keys
 import sql
 import server/scenarios
 import server/test_db
+import ./main
 import ./rules { Status }
-import ./school { credits_in, march, skip_to, student, tutor, with_server }
+import ./school { admin, credits_in, march, skip_to, student, tutor, with_server, with_token }
 
 with scenarios, Keys, keys.KeyChecks = school.fake_keys()
 
@@ -182,5 +183,31 @@ test "the database only lets a booking take the soonest-expiring credit that's u
     }
 
     expect force_booking(ann.id, slot, returned) == "saved"
+  })
+}
+
+// As the first release would leave them. Tom has canceled twice, and offered the same time again.
+const first_release_rows: Sql = """
+  insert into account (name, role) values ('Ann', 'student'), ('Tom', 'tutor');
+  insert into pack (student_id, issued_at, expires_at) values (1, '2027-02-01Z', '2027-03-10Z');
+  insert into credit (pack_id, student_id, expires_at)
+  values (1, 1, '2027-04-07Z'), (1, 1, '2027-03-10Z');
+  insert into slot (tutor_id, starts_at, ends_at, is_withdrawn)
+  select 2, '2027-03-05Z', '2027-03-05 01:00Z', n < 3 from generate_series(1, 3) n;
+  insert into booking (slot_id, student_id, tutor_id, starts_at, ends_at, pack_id, credit_id,
+    booked_at, status, canceled_at)
+  select id, 1, 2, starts_at, ends_at, 1, case when is_withdrawn then 1 else 2 end, '2027-02-02Z',
+    case when is_withdrawn then 'canceled_by_tutor' else 'booked' end,
+    case when is_withdrawn then timestamptz '2027-02-03Z' end
+  from slot order by id
+  """
+
+test "the later rules can be added to a database that the first release has used" {
+  test_db.run(main.main, Migrations.steps[..10], inserts: [first_release_rows], () => {
+    expect credits_in(1) == "available 04-07, spent 03-10"
+    tom = with_token("Tom", admin().post("/accounts/2/token", "").text_at("token"))
+    expect tom.post("/bookings/3/cancel", "").status() == 200
+    expect credits_in(1) == "available 04-07, available 03-24"
+    expect outcome(extension(2, march(25))).contains("credit_extended_by_tutors_only")
   })
 }
