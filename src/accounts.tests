@@ -1,5 +1,6 @@
 import keys
 import server/scenarios { anonymous }
+import ./main
 import ./school {
   admin, column, march, post_account, post_slot, student, tutor, with_server, with_token,
 }
@@ -53,5 +54,29 @@ test "an account that has used up its writes for the day can still read" {
     expect post_slot(tom.client, march(5)).status() == 429
     expect tom.client.get("/slots").status() == 200
     expect post_slot(una.client, march(5)).status() == 201
+  })
+}
+
+test "a student's bookings and cancellations share one quota" {
+  set_time_limit(120s)
+  with_server(() => {
+    ann = student("Ann")
+    for _ in 0..5_000 { expect ann.client.post("/bookings", "").status() == 400 }
+    expect ann.book(1).status() == 429
+    expect ann.cancel(1).status() == 429
+  })
+}
+
+test "the server won't start without a long token for the administrator"
+    with Keys, keys.KeyChecks = each(
+      keys.FakeKeys.with_keys([("DATABASE_URL", "".bytes)]),
+      keys.FakeKeys.with_keys([
+        ("DATABASE_URL", "".bytes),
+        ("ADMIN_TOKEN", "only 15 letters".bytes),
+      ]),
+    ) {
+  scenarios.run(main.main, autostart: false, () => {
+    ended = scenarios.run_command("")
+    expect ended.exit_code == 2 and ended.stderr.contains("ADMIN_TOKEN")
   })
 }
