@@ -98,7 +98,9 @@ test "the database won't free a credit by deleting or changing its booking" {
 
 test "the database won't take away a credit, or change a pack" {
   with_server(() => {
-    _ = student("Ann").buy(1, march(10))
+    ann = student("Ann")
+    (_, twin) = (ann.buy(1, march(10)), ann.buy(1, march(10)))
+    expect outcome("update credit set pack_id = {twin}").contains("credit_keeps_pack_and_life")
     expect outcome("delete from credit").contains("credit_is_kept")
     expect outcome("delete from pack").contains("credit_student_id_pack_id_fkey")
     expect outcome("update pack set expires_at = {march(24)}").contains("pack_never_changes")
