@@ -5,13 +5,14 @@
 - **Which booking is the "last" one?** The report takes the one that the student made most recently, even if it was canceled, and shows its status.
 - **What if a tutor doesn't turn up?** Nobody can cancel a lesson once it has started. The administrator can make up for it with a pack of one credit.
 - **Is there a limit to extensions?** There's none, so a tutor who keeps canceling keeps a credit alive.
+- **May a tutor see which pack paid for a lesson?** A booking shows both sides its `pack_id` and `credit_id`, so a tutor can tell that a student has started another pack, but not its size or expiration.
 
 ## Rules that must always hold
 1. No credit is spent twice, and no lesson is booked without one of the student's own credits.
 2. A booking takes my soonest-expiring credit that's still valid when the lesson starts. If I have such a credit, I'm not told that I have none.
 3. If I cancel with enough notice, my credit goes back to its pack with its expiration unchanged. If I cancel late, I lose that credit and no other.
 4. If my tutor cancels, I get the credit back with a longer life. The rest of its pack isn't extended.
-5. Nobody is booked for two lessons at once.
+5. Nobody is booked for two lessons at once, or for a slot that's withdrawn.
 6. Only the administrator issues credits. Other students can't see my packs or lessons, and only my tutor and I can cancel a lesson.
 7. The administrator's report has every student whose unused credits are about to expire, and nobody else.
 
@@ -22,7 +23,7 @@
 - A credit that was forfeited stays so, even if the tutor then withdraws the slot.
 - A slot can be booked until it starts. If that's under 24 hours away, the student can't cancel without forfeiting the credit.
 - One lesson may start at the instant that another ends.
-- A tutor sees the names of the students who have ever booked them, and none of their packs. A student sees no other student. Someone else's pack or booking gets 404.
+- A tutor sees the names of the students who have ever booked them, and nothing of their packs but the ids on a booking. A student sees no other student. Someone else's pack or booking gets 404.
 - The administrator has no account, and can't book or cancel. Accounts and packs can't be edited or deleted. Tokens don't expire, so to lock someone out, replace theirs.
 - A name has 1 to 100 characters. A pack has 1 to 1,000 credits, and expires in the next 100 years. A slot lasts 5 to 480 minutes, and starts in the next two years. The report looks 1 to 36,525 days ahead.
 - A student or a tutor may send 5,000 writes in 24 hours, and then gets 429. Each copy of the server counts for itself, and forgets when it restarts.

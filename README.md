@@ -58,10 +58,30 @@ A refusal is `{error}`. The school's own also have a `code`: `bad_expiry` or `ba
 
 ## What's proved and what's tested
 
-**Proved,** for every input of the two decisions in src/rules.stet:
-- Of the credits that were found for a student, a booking takes the soonest-expiring one that's valid when the lesson starts, and finds none only if none is valid. Finding the student's unused credits is only tested.
-- A lesson can be canceled exactly if it's still booked and hasn't started. A student's cancellation counts as late exactly if it gives under 24 hours' notice, and leaves the credit's expiration alone. A tutor's is never late, and adds exactly 14 days to any expiration before the year 10000. No cancellation shortens a credit's life, and a credit that was valid for the lesson hasn't expired when it's canceled. Saving that outcome, and so freeing or forfeiting the credit, is only tested.
+The numbers are those of the rules in NOTES.md.
 
-**Checked by the database on every write:** no credit is spent twice, or spent again once it's forfeited. A booking has one of its student's own credits, which is valid when the lesson starts. Nobody has two lessons at once. A cancellation is final. A credit never changes pack or expires sooner.
+**Proved of booking** (1, 2), in src/rules.stet and src/bookings.stet:
+- A request saves one booking at most, for the caller and the slot that they asked for, and only before it starts.
+- It takes the soonest-expiring credit that's valid when the lesson starts, of those that were found for that student.
+- Once a student's request reaches the handler, it's only turned away before the save if a lookup fails, the slot isn't on offer, has started or is taken, they have another lesson then, or none of those credits is valid.
 
-**Only tested:** sign-in and who may see or change what, that an extension leaves the rest of the pack alone, the report, and the quota. The tests compare the server with a plain model of the school, retry through crashes and lost replies, and race two real copies of it on one database.
+**Proved of canceling** (3, 4), in the same files:
+- A lesson that was found for the caller can be canceled exactly if it's still booked and hasn't started.
+- A student's cancellation counts as late exactly if it gives under 24 hours' notice, and leaves the credit's expiration alone. A tutor's is never late, and adds exactly 14 days to any expiration before the year 10000.
+- No cancellation shortens a credit's life, and a credit that was valid for the lesson hasn't expired when it's canceled.
+- That outcome is what's saved, once, for the booking that was asked for and the credit that was found with it. The reply is the saved booking. The slot is withdrawn exactly if the tutor cancels.
+
+**Where the proofs stop:** they can't see into SQL. "Found" means what a lookup returned, and "saved" means passed to the function that has the statement. That those statements read and write the right rows is checked by the database or tested, as below. The proofs also trust sign-in and the clock, and don't rule out a panic or a failed commit.
+
+**Checked by the compiler:** only the functions that src/main.stet lists write to the school's tables, and only the two proved handlers call the ones that save a booking or a cancellation. Statements can only take their tables from src/access.stet.
+
+**Checked by the database at each commit,** and not proved. src/database.tests tries to break each of these:
+- No credit is spent twice, or spent again once it's forfeited. A booking has one of its student's own credits, which is valid when the lesson starts (1).
+- A new booking has the soonest-expiring of all the student's credits that are unused and valid, and the oldest of those that tie (2).
+- A booking is never deleted, or moved to another credit or slot. Its cancellation is final, and is dated before the lesson. A student's is late exactly if that date gives under 24 hours' notice (1, 3).
+- A credit's expiration is always its pack's, plus 14 days for each of its lessons that a tutor canceled. A credit never changes pack or is deleted, and a pack never changes (3, 4).
+- Nobody has two lessons at once, and no slot is both booked and withdrawn (5).
+
+The database takes the server's word for who canceled and when, and doesn't stop someone who can truncate or alter its tables.
+
+**Only tested:** sign-in and who may see, cancel or issue what (6), the report (7), the quota, the lists and the credits' states that they show, and that the lookups give no reason to refuse a valid request. The tests compare the server with a plain model of the school, try every route as every role, retry through crashes and lost replies, and race two real copies of it on one database. They also play scenes with and without a secret, to see that no reply gives away a student's other pack or who booked a slot. But ids count up, so their gaps show how many accounts, packs, credits and bookings the school has.

@@ -31,6 +31,7 @@ pub type Refusal = already_canceled | started
 // All that a cancellation goes by or changes: one booking, and the credit that paid for it.
 pub data Lesson { status: Status, starts_at: Moment, credit_expires_at: Moment }
 
+// The database checks both of these too, so a change needs a migration in database.stet.
 const notice_period = 24h
 const extension = 24h * 14
 
