@@ -1,67 +1,12 @@
 #!/usr/bin/env python3
 """Races two copies of the built server on one database, and sends them the largest requests."""
-import json
-import os
-import secrets
-import subprocess
 import threading
 import time
-import urllib.error
-import urllib.request
 from collections import Counter
 from concurrent.futures import ThreadPoolExecutor
-from datetime import datetime, timedelta, timezone
+from datetime import timedelta
 
-ADMIN = secrets.token_hex(16)
-PORTS = [int(os.environ["PORT"]), int(os.environ["PORT"]) + 1]
-NOW = datetime.now(timezone.utc).replace(microsecond=0)
-opener = urllib.request.build_opener(urllib.request.ProxyHandler({}))
-
-
-def send(token, method, path, body=None, copy=0):
-    """Returns the reply's status and its JSON."""
-    request = urllib.request.Request(
-        f"http://127.0.0.1:{PORTS[copy % 2]}{path}",
-        data=None if body is None else json.dumps(body).encode(),
-        method=method,
-        headers={"Authorization": f"Bearer {token}", "Content-Type": "application/json"},
-    )
-    try:
-        with opener.open(request, timeout=60) as reply:
-            return reply.status, json.loads(reply.read() or "{}")
-    except urllib.error.HTTPError as refusal:
-        return refusal.code, json.load(refusal)
-
-
-def call(token, method, path, body=None, copy=0):
-    status, reply = send(token, method, path, body, copy)
-    assert status < 300 or status == 409, (path, status, reply)
-    return reply
-
-
-def wait_until_ready(port):
-    for _ in range(600):
-        try:
-            return opener.open(f"http://127.0.0.1:{port}/healthz", timeout=5).close()
-        except OSError:
-            time.sleep(0.1)
-    raise SystemExit("the server didn't start")
-
-
-def enroll(name, role):
-    account = call(ADMIN, "POST", "/accounts", {"name": name, "role": role})["id"]
-    return account, call(ADMIN, "POST", f"/accounts/{account}/token")["token"]
-
-
-def issue(student, size, days):
-    expires_at = (NOW + timedelta(days=days)).isoformat()
-    body = {"student_id": student, "size": size, "expires_at": expires_at}
-    return call(ADMIN, "POST", "/packs", body)["id"]
-
-
-def offer(tutor, hours, minutes=60):
-    starts_at = (NOW + timedelta(hours=hours)).isoformat()
-    return call(tutor, "POST", "/slots", {"starts_at": starts_at, "minutes": minutes})["id"]
+from school import ADMIN, NOW, call, enroll, issue, offer, running, send
 
 
 def credits_in(pack):
@@ -171,21 +116,10 @@ def largest_requests():
     assert (last["expiring_credits"], last["last_tutor_name"]) == (99_999, "Vi"), last
 
 
-servers = [
-    subprocess.Popen([os.environ["PROGRAM"]], env={**os.environ, "PORT": str(port), "ADMIN_TOKEN": ADMIN})
-    for port in PORTS
-]
-try:
-    for port in PORTS:
-        wait_until_ready(port)
+with running(copies=2):
     race_for_credits()
     race_for_a_slot()
     race_for_an_hour()
     race_a_booking_against_a_withdrawal()
     race_a_booking_against_a_returned_credit()
     largest_requests()
-finally:
-    for server in servers:
-        server.terminate()
-    for server in servers:
-        server.wait()
