@@ -4,7 +4,7 @@ import os
 import subprocess
 import time
 
-from school import call, enroll, issue, running
+from school import ADMIN, call, enroll, issue, offer, running
 
 # Far more than any of these requests needs, even on a busy machine.
 SLOWEST = 5
@@ -13,19 +13,37 @@ SLOWEST = 5
 def add_history(student, tutor, pack):
     """Adds what a few months of valid requests could. The rules' triggers are off, to save time."""
     statements = f"""
-        insert into account (name, role) select 'Student ' || n, 'student' from generate_series(1, 20000) n;
+        alter table booking disable trigger user;
+        alter table credit disable trigger user;
+        alter table slot disable trigger user;
 
         -- The student books one slot over and over, and cancels with notice.
         insert into slot (tutor_id, starts_at, ends_at)
         values ({tutor}, now() + interval '48 hours', now() + interval '49 hours');
-        alter table booking disable trigger user;
         insert into booking (slot_id, student_id, tutor_id, starts_at, ends_at, pack_id, credit_id,
           booked_at, status, canceled_at)
         select slot.id, {student}, tutor_id, starts_at, ends_at, {pack},
           (select min(id) from credit where pack_id = {pack}), now(), 'canceled_with_notice', now()
         from slot, generate_series(1, 300000) where not is_withdrawn;
-        alter table booking enable trigger user;
 
+        -- The tutor offers a time over and over, and withdraws it.
+        insert into slot (tutor_id, starts_at, ends_at, is_withdrawn)
+        select {tutor}, now() + interval '24 hours', now() + interval '25 hours', true
+        from generate_series(1, 100000);
+
+        -- Each of the other students has two credits that are about to expire, and no bookings.
+        with students as (
+          insert into account (name, role)
+          select 'Student ' || n, 'student' from generate_series(1, 20000) n returning id),
+        packs as (
+          insert into pack (student_id, issued_at, expires_at)
+          select id, now(), now() + interval '5 days' from students returning *)
+        insert into credit (pack_id, student_id, expires_at)
+        select id, student_id, expires_at from packs, generate_series(1, 2);
+
+        alter table booking enable trigger user;
+        alter table credit enable trigger user;
+        alter table slot enable trigger user;
         analyze account, pack, credit, slot, booking
         """
     subprocess.run(["psql", "-Xq", os.environ["DATABASE_URL"], "-c", statements], check=True)
@@ -39,7 +57,40 @@ def quickly(token, method, path, body=None):
     return reply
 
 
+def read_everything(token, student, tutor):
+    """Sends each read that the caller may, with its filters, and follows a list to its second page."""
+    lists = {
+        "/accounts": ["", "role=student", "role=tutor"],
+        "/packs": ["", f"student_id={student}"],
+        "/slots": ["", f"tutor_id={tutor}"],
+        "/bookings": ["", f"student_id={student}", f"tutor_id={tutor}", f"student_id={student}&tutor_id=0"],
+    }
+    if token == ADMIN:
+        lists["/reports/expiring-credits"] = ["", "within_days=36525"]
+    else:
+        quickly(token, "GET", "/me")
+    for path, filters in lists.items():
+        for query in filters:
+            page = quickly(token, "GET", f"{path}?{query}")
+            if "next" in page:
+                quickly(token, "GET", f"{path}?{query}&after={page['next']}")
+            if page["items"] and path in ["/packs", "/bookings"]:
+                quickly(token, "GET", f"{path}/{page['items'][0]['id']}")
+
+
+def book_and_cancel(student, tutor):
+    for canceler, hours in [(student, 72), (tutor, 73)]:
+        slot = offer(tutor, hours)
+        booking = quickly(student, "POST", "/bookings", {"slot_id": slot})
+        assert "canceled_at" in quickly(canceler, "POST", f"/bookings/{booking['id']}/cancel")
+    assert quickly(tutor, "DELETE", f"/slots/{offer(tutor, 74)}") == {}
+
+
 with running(copies=1):
     (ann_id, ann), (tom_id, tom) = enroll("Ann", "student"), enroll("Tom", "tutor")
+    (_, bo), (_, una) = enroll("Bo", "student"), enroll("Una", "tutor")
     add_history(ann_id, tom_id, issue(ann_id, 10, 10))
-    assert [account["name"] for account in quickly(tom, "GET", "/accounts")["items"]] == ["Ann", "Tom"]
+    for token in [ADMIN, ann, bo, una, tom]:
+        read_everything(token, ann_id, tom_id)
+    book_and_cancel(ann, tom)
+    assert [account["name"] for account in quickly(tom, "GET", "/accounts")["items"]] == ["Ann", "Tom", "Una"]
