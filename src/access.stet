@@ -136,8 +136,9 @@ pub fn visible_accounts(user: User) -> sql.Rows<Accounts> {
   accounts = Accounts.rows().read_only()
   match user.who {
     :student(id) => accounts.where("role = 'tutor' or id = {id}")
+    // Without `distinct`, Postgres reads a long history of bookings again for each student.
     :tutor(_) => accounts.where(
-      "role = 'tutor' or id in (select booking.student_id from {visible_bookings(user)})"
+      "role = 'tutor' or id in (select distinct booking.student_id from {visible_bookings(user)})"
     )
     :admin => accounts
   }

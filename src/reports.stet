@@ -35,6 +35,9 @@ fn list_expiring(admin: Admin, window: Window, paging: owned.Wanted<100>) -> Pag
   now = Clock.now()
   user = access.admin_as_user(admin)
   accounts = access.visible_accounts(user)
+
+  // The last booking is found by `between`, and sorted by student too, so that only the index on
+  // (student_id, id) has it in order. With `=`, Postgres may walk back through everyone's bookings.
   students: sql.Rows<Expiring> = """
     select expiring.student_id, student.name as student_name,
       expiring.expiring_credits, expiring.first_expires_at,
@@ -49,8 +52,8 @@ fn list_expiring(admin: Admin, window: Window, paging: owned.Wanted<100>) -> Pag
     left join lateral (
       select booking.tutor_id, tutor.name as tutor_name, booking.starts_at, booking.status
       from {access.visible_bookings(user)} join {accounts} tutor on tutor.id = booking.tutor_id
-      where booking.student_id = expiring.student_id
-      order by booking.id desc limit 1) latest on true
+      where booking.student_id between expiring.student_id and expiring.student_id
+      order by booking.student_id desc, booking.id desc limit 1) latest on true
     """
   db.page<Expiring>(students, "first_expires_at, student_id", paging.page())
 }
