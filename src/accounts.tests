@@ -2,7 +2,8 @@ import keys
 import server/scenarios { anonymous }
 import ./main
 import ./school {
-  admin, column, march, post_account, post_slot, student, tutor, with_server, with_token,
+  admin, column, credits_in, march, post_account, post_slot, student, tutor, with_server,
+  with_token,
 }
 
 with scenarios, Keys, keys.KeyChecks = school.fake_keys()
@@ -64,6 +65,19 @@ test "a student's bookings and cancellations share one quota" {
     for _ in 0..5_000 { expect ann.client.post("/bookings", "").status() == 400 }
     expect ann.book(1).status() == 429
     expect ann.cancel(1).status() == 429
+  })
+}
+
+test "a student who kept asking for a taken slot can still cancel with notice" {
+  set_time_limit(120s)
+  with_server(() => {
+    (ann, bo, tom) = (student("Ann"), student("Bo"), tutor("Tom"))
+    (pack, _, taken) = (ann.buy(2, march(20)), bo.buy(1, march(20)), tom.offer(march(5)))
+    expect bo.book(taken).status() == 201
+    id = ann.book(tom.offer(march(2, 12))).int_at("id")
+    for _ in 1..5_000 { expect ann.book(taken).status() == 409 }
+    expect ann.cancel(id).status() == 200
+    expect credits_in(pack) == "available 03-20, available 03-20"
   })
 }
 
