@@ -81,6 +81,22 @@ test "a student who kept asking for a taken slot can still cancel with notice" {
   })
 }
 
+test "whatever else either side has sent that day, they can cancel a lesson" {
+  set_time_limit(5m)
+  with_server(() => {
+    (ann, tom) = (student("Ann"), tutor("Tom"))
+    (pack, id) = (ann.buy(1, march(20)), ann.book(tom.offer(march(5))).int_at("id"))
+    (sender, own_write, credit) =
+      each((ann, "/bookings", "available 03-20"), (tom, "/slots", "available 04-03"))
+
+    // Each has made one write already.
+    for _ in 1..5_000 { expect sender.client.post(own_write, "").status() == 400 }
+    expect sender.client.post(own_write, "").status() == 429
+    expect sender.cancel(id).status() == 200
+    expect credits_in(pack) == credit
+  })
+}
+
 test "the server won't start without a long token for the administrator"
     with Keys, keys.KeyChecks = each(
       keys.FakeKeys.with_keys([("DATABASE_URL", "".bytes)]),
