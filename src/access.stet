@@ -68,8 +68,8 @@ pub User is verbs.Caller<Text> {
 
 pub fn admin_as_user(_: Admin) -> User { User { who: :admin } }
 
-// Every write by a student or a tutor takes one of the next three callers. Canceled bookings and
-// withdrawn slots are kept, so without a quota one account could fill the database.
+// Canceled bookings and withdrawn slots are kept, so without a quota one account could fill the
+// database.
 const write_quota = rate.Rate { name: "writes", n: 5_000, per: 24h }
 
 pub check Student { pub id: Int }
@@ -96,12 +96,12 @@ pub Tutor is verbs.Caller<Text> {
   }
 }
 
-// A student or a tutor, as one side of their lessons.
+// A student or a tutor, as the side that cancels a lesson. There's no quota on that, since it adds
+// no booking or slot, and a student who had to wait could lose their credit.
 pub check Party { pub side: Side, id: Int }
 
 pub Party is verbs.Caller<Text> {
   checks = ["student or tutor"]
-  fn enter(by: SignedIn<Text>, _request: http.Request) { rate.enforce(write_quota, by.id) }
   fn admit(take by: SignedIn<Text>, _given: (), edit _tx: NoDatabase) -> Party {
     match who_is(by) {
       :student(id) => Party { side: :student, id }

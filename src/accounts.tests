@@ -58,13 +58,13 @@ test "an account that has used up its writes for the day can still read" {
   })
 }
 
-test "a student's bookings and cancellations share one quota" {
+test "a student's quota stops bookings, and not cancellations" {
   set_time_limit(120s)
   with_server(() => {
     ann = student("Ann")
     for _ in 0..5_000 { expect ann.client.post("/bookings", "").status() == 400 }
     expect ann.book(1).status() == 429
-    expect ann.cancel(1).status() == 429
+    expect ann.cancel(1).status() == 404
   })
 }
 
