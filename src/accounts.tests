@@ -1,8 +1,9 @@
 import keys
-import server/scenarios { anonymous }
+import tasks
+import server/scenarios { Reply, TestClient, anonymous }
 import ./main
 import ./school {
-  admin, column, credits_in, march, post_account, post_slot, student, tutor, with_server,
+  Person, admin, column, credits_in, march, post_account, post_slot, student, tutor, with_server,
   with_token,
 }
 
@@ -34,6 +35,27 @@ test "only the administrator hands out tokens, and a new token ends the last one
     expect ann.client.get("/me").status() == 401
     expect with_token("Ann", token).get("/me").int_at("id") == ann.id
     expect admin().post("/accounts/99/token", "").status() == 404
+  })
+}
+
+// Replaces the person's token while `send` is partway through a request that has the old one.
+fn lock_out_during(person: Person, send: concurrent fn(TestClient) -> Reply) -> Reply {
+  replies = tasks.map_index(2, i => {
+    if i == 0 { return send(person.client.with_slow_body(2s)) }
+    scenarios.wait(1s)
+    admin().post("/accounts/{person.id}/token", "")
+  })
+
+  expect replies[1].status() == 201
+  replies[0]
+}
+
+test "a stolen token can't forfeit a credit once it has been replaced" {
+  with_server(() => {
+    (ann, tom) = (student("Ann"), tutor("Tom"))
+    (pack, id) = (ann.buy(1, march(20)), ann.book(tom.offer(march(1, 12))).int_at("id"))
+    expect lock_out_during(ann, thief => thief.post("/bookings/{id}/cancel", `{ }`)).status() == 401
+    expect credits_in(pack) == "spent 03-20"
   })
 }
 
