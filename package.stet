@@ -8,3 +8,6 @@ limits src/main.stet
   // One file says which rows a statement can reach. Plain SQL can reach any.
   only src/access may use server/tables
   nobody may use db.unchecked
+
+  // So that no route for students or tutors skips the checks of the callers in src/access.
+  nobody may use http.SignedIn.admit, http.IfSignedIn.admit, http.MaybeStaff.admit

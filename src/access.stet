@@ -56,11 +56,12 @@ fn account_id(caller: SignedIn<Text>) -> Int {
   caller.id.to_int() else panic("sign_in names a student or a tutor by their account's id")
 }
 
-// Anyone who's signed in.
+// Anyone who's signed in. A route that writes has to take one of the other callers.
 pub check User { pub who: Who }
 
 pub User is verbs.Caller<Text> {
   checks = []
+  may_write = false
   fn admit(take by: SignedIn<Text>, _given: (), edit _tx: NoDatabase) -> User {
     User { who: who_is(by) }
   }

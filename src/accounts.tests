@@ -59,6 +59,25 @@ test "a stolen token can't forfeit a credit once it has been replaced" {
   })
 }
 
+test "no write by a student or a tutor is saved once their token has been replaced" {
+  with_server(() => {
+    (ann, tom) = (student("Ann"), tutor("Tom"))
+    _ = ann.buy(2, march(20))
+    (id, open) = (ann.book(tom.offer(march(3))).int_at("id"), tom.offer(march(4)))
+    (sender, method, path, body) = each(
+      (ann, "POST", "/bookings", "\{\"slot_id\": {open}\}"),
+      (ann, "POST", "/bookings/{id}/cancel", "\{ \}"),
+      (tom, "POST", "/bookings/{id}/cancel", "\{ \}"),
+      (tom, "POST", "/slots", "\{\"starts_at\": \"{march(5)}\", \"minutes\": 60\}"),
+      (tom, "DELETE", "/slots/{open}", "\{ \}"),
+    )
+
+    expect lock_out_during(sender, client => client.call(method, path, body)).status() == 401
+    expect column(admin().get("/bookings"), "status") == "booked"
+    expect column(admin().get("/slots"), "id") == "{open}"
+  })
+}
+
 test "everyone sees the tutors, and only the administrator sees every student" {
   with_server(() => {
     (ann, _, tom) = (student("Ann"), student("Bo"), tutor("Tom"))
