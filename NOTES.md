@@ -24,6 +24,6 @@
 - A slot can be booked until it starts. If that's under 24 hours away, the student can't cancel without forfeiting the credit.
 - One lesson may start at the instant that another ends.
 - A tutor sees the names of the students who have ever booked them, and nothing of their packs but the ids on a booking. A student sees no other student. Someone else's pack or booking gets 404.
-- The administrator has no account, and can't book or cancel. Accounts and packs can't be edited or deleted. Tokens don't expire, so to lock someone out, replace theirs.
+- The administrator has no account, and can't book or cancel. Accounts and packs can't be edited or deleted. Tokens don't expire, so to lock someone out, replace theirs. A write that's still being sent then gets 401, though one that's already being saved may finish.
 - A name has 1 to 100 characters. A pack has 1 to 1,000 credits, and expires in the next 100 years. A slot lasts 5 to 480 minutes, and starts in the next two years. The report looks 1 to 36,525 days ahead.
 - A student or a tutor may send 5,000 writes in 24 hours, counting those that are refused, and then gets 429. Cancellations don't count, and never get it. Each copy of the server counts for itself, and forgets when it restarts.

@@ -21,49 +21,67 @@ pub type Role = student | tutor | admin
 pub Role is Json
 pub Role is Row
 
-pub type Admin = Staff<Text>
+pub type Admin = Staff<Identity>
+
+pub type Who = student(Int) | tutor(Int) | admin
+
+// Who signed in, and with which stored token.
+pub type Identity { who: Who, token_hash: [u8; 32]? }
+
+// The quota and the stored replies go by this, so they outlast a token.
+fn account_key(identity: Identity) -> Text {
+  match identity.who {
+    :student(id) | :tutor(id) => "{id}"
+    :admin => "admin"
+  }
+}
 
 data TokenOwner is Row { id: Int, role: Role }
 
 // The administrator has no account, and their token is a setting. Every other token is stored, as
 // its hash.
-pub fn sign_in(request: http.SignInRequest, admin_token: keys.Key) -> auth.SignIn<Text> {
+pub fn sign_in(request: http.SignInRequest, admin_token: keys.Key) -> auth.SignIn<Identity> {
   proof = auth.verify_key("ADMIN_TOKEN", request.bearer(), admin_token) catch e {
     return auth.key_unavailable(e)
   }
 
   if proof is not none {
-    return auth.by_proof_lookup(proof, _ => :found("admin", Int(Role.admin)))
+    admin = Identity { who: :admin, token_hash: none }
+    return auth.by_proof_lookup_with_id(proof, _ => :found(admin, Int(Role.admin)), account_key)
   }
 
-  auth.by_hash(request.bearer(), hash => {
+  auth.by_hash_with_id(request.bearer(), hash => {
     owner = Accounts.whole().find_by_token<TokenOwner>("token_hash", hash) else return :unknown
-    :found("{owner.id}", Int(owner.role))
-  })
+    who: Who = match owner.role {
+      :student => :student(owner.id)
+      :tutor => :tutor(owner.id)
+      :admin => panic("the account table only has students and tutors")
+    }
+
+    :found(Identity { who, token_hash: hash }, Int(owner.role))
+  }, account_key)
 }
 
-pub type Who = student(Int) | tutor(Int) | admin
-
-fn who_is(caller: SignedIn<Text>) -> Who {
-  match Role.all[caller.role] {
-    :student => :student(account_id(caller))
-    :tutor => :tutor(account_id(caller))
-    :admin => :admin
+// A request signs in before its body arrives, and its token may have been replaced since. So a
+// write asks again, in its own transaction. The row isn't locked, or a flood of requests with a
+// stolen token could hold up its replacement.
+fn still_signed_in(edit tx: Tx, identity: Identity) -> Who {
+  if identity.token_hash is some(hash)
+      and tx.one<Int>("select id from {Accounts.rows()} where token_hash = {hash}") is none {
+    fail error.new(401, "That token has been replaced.")
   }
-}
 
-fn account_id(caller: SignedIn<Text>) -> Int {
-  caller.id.to_int() else panic("sign_in names a student or a tutor by their account's id")
+  identity.who
 }
 
 // Anyone who's signed in. A route that writes has to take one of the other callers.
 pub check User { pub who: Who }
 
-pub User is verbs.Caller<Text> {
+pub User is verbs.Caller<Identity> {
   checks = []
   may_write = false
-  fn admit(take by: SignedIn<Text>, _given: (), edit _tx: NoDatabase) -> User {
-    User { who: who_is(by) }
+  fn admit(take by: SignedIn<Identity>, _given: (), edit _tx: NoDatabase) -> User {
+    User { who: by.id.who }
   }
 }
 
@@ -75,11 +93,16 @@ const write_quota = rate.Rate { name: "writes", n: 5_000, per: 24h }
 
 pub check Student { pub id: Int }
 
-pub Student is verbs.Caller<Text> {
+pub Student is verbs.Caller<Identity> {
   checks = ["student"]
-  fn enter(by: SignedIn<Text>, _request: http.Request) { rate.enforce(write_quota, by.id) }
-  fn admit(take by: SignedIn<Text>, _given: (), edit _tx: NoDatabase) -> Student {
-    :student(id) = who_is(by) else fail error.forbidden("Only a student can do that.")
+
+  fn enter(by: SignedIn<Identity>, _request: http.Request) {
+    rate.enforce(write_quota, account_key(by.id))
+  }
+
+  fn admit(take by: SignedIn<Identity>, _given: (), edit tx: Tx) -> Student {
+    :student(id) =
+      still_signed_in(edit tx, by.id) else fail error.forbidden("Only a student can do that.")
     Student { id }
   }
 }
@@ -88,11 +111,16 @@ pub fn Student.as_user(self) -> User { User { who: :student(@id) } }
 
 pub check Tutor { pub id: Int }
 
-pub Tutor is verbs.Caller<Text> {
+pub Tutor is verbs.Caller<Identity> {
   checks = ["tutor"]
-  fn enter(by: SignedIn<Text>, _request: http.Request) { rate.enforce(write_quota, by.id) }
-  fn admit(take by: SignedIn<Text>, _given: (), edit _tx: NoDatabase) -> Tutor {
-    :tutor(id) = who_is(by) else fail error.forbidden("Only a tutor can do that.")
+
+  fn enter(by: SignedIn<Identity>, _request: http.Request) {
+    rate.enforce(write_quota, account_key(by.id))
+  }
+
+  fn admit(take by: SignedIn<Identity>, _given: (), edit tx: Tx) -> Tutor {
+    :tutor(id) =
+      still_signed_in(edit tx, by.id) else fail error.forbidden("Only a tutor can do that.")
     Tutor { id }
   }
 }
@@ -101,10 +129,10 @@ pub Tutor is verbs.Caller<Text> {
 // no booking or slot, and a student who had to wait could lose their credit.
 pub check Party { pub side: Side, id: Int }
 
-pub Party is verbs.Caller<Text> {
+pub Party is verbs.Caller<Identity> {
   checks = ["student or tutor"]
-  fn admit(take by: SignedIn<Text>, _given: (), edit _tx: NoDatabase) -> Party {
-    match who_is(by) {
+  fn admit(take by: SignedIn<Identity>, _given: (), edit tx: Tx) -> Party {
+    match still_signed_in(edit tx, by.id) {
       :student(id) => Party { side: :student, id }
       :tutor(id) => Party { side: :tutor, id }
       :admin => fail error.forbidden("Only a student or a tutor can do that.")

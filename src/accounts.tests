@@ -3,8 +3,8 @@ import tasks
 import server/scenarios { Reply, TestClient, anonymous }
 import ./main
 import ./school {
-  Person, admin, column, credits_in, march, post_account, post_slot, student, tutor, with_server,
-  with_token,
+  Person, admin, column, credits_in, march, post_account, post_booking, post_slot, student, tutor,
+  with_server, with_token,
 }
 
 with scenarios, Keys, keys.KeyChecks = school.fake_keys()
@@ -75,6 +75,19 @@ test "no write by a student or a tutor is saved once their token has been replac
     expect lock_out_during(sender, client => client.call(method, path, body)).status() == 401
     expect column(admin().get("/bookings"), "status") == "booked"
     expect column(admin().get("/slots"), "id") == "{open}"
+  })
+}
+
+test "a retry under a new token doesn't book twice, and nobody else gets its reply" {
+  with_server(() => {
+    (ann, bo, tom) = (student("Ann"), student("Bo"), tutor("Tom"))
+    (_, slot) = (ann.buy(2, march(20)), tom.offer(march(3)))
+    first = post_booking(ann.client.with_header("idempotency-key", "k"), slot)
+    expect first.status() == 201
+    again = with_token("Ann", admin().post("/accounts/{ann.id}/token", "").text_at("token"))
+    expect post_booking(again.with_header("idempotency-key", "k"), slot).body == first.body
+    expect post_booking(bo.client.with_header("idempotency-key", "k"), slot).text_at("code")
+      == "slot_taken"
   })
 }
 

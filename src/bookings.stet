@@ -12,7 +12,7 @@ import ./packs
 import ./rules
 import ./slots { Slot }
 
-pub fn add_routes(edit router: http.Router<Text>) {
+pub fn add_routes(edit router: http.Router<access.Identity>) {
   router.change("POST /bookings", book)
   router.read("GET /bookings", list_bookings)
   router.query("GET /bookings/:id", show_booking)

@@ -32,7 +32,7 @@ claim never uses Db.write except [
 claim never uses bookings.save_booking except [bookings.book]
 claim never uses bookings.save_cancellation except [bookings.cancel]
 
-fn add_routes(edit router: http.Router<Text>) {
+fn add_routes(edit router: http.Router<access.Identity>) {
   accounts.add_routes(edit router)
   packs.add_routes(edit router)
   slots.add_routes(edit router)

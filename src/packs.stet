@@ -11,7 +11,7 @@ import server/verbs { Verbs }
 import ./access { Admin, Student, User }
 import ./rules
 
-pub fn add_routes(edit router: http.Router<Text>) {
+pub fn add_routes(edit router: http.Router<access.Identity>) {
   router.change("POST /packs", issue_pack)
   router.query("GET /packs", list_packs)
   router.query("GET /packs/:id", show_pack)

@@ -9,7 +9,7 @@ import ./access { Admin }
 import ./packs
 import ./rules
 
-pub fn add_routes(edit router: http.Router<Text>) {
+pub fn add_routes(edit router: http.Router<access.Identity>) {
   router.read("GET /reports/expiring-credits", list_expiring)
 }
 

@@ -8,7 +8,7 @@ import server/owned
 import server/verbs { Verbs }
 import ./access { Tutor, User }
 
-pub fn add_routes(edit router: http.Router<Text>) {
+pub fn add_routes(edit router: http.Router<access.Identity>) {
   router.change("POST /slots", offer_slot)
   router.read("GET /slots", list_open_slots)
   router.change("DELETE /slots/:id", withdraw_slot)
