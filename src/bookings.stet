@@ -55,12 +55,13 @@ fn book(student: Student, edit tx: Tx, new: NewBooking) -> Created<Booking> {
     }
   }
 
-  // A request spends one credit at most, and only succeeds if it has.
+  // A request spends one credit at most, and only succeeds if it has. The reply is what was saved.
   claim save_booking.calls.size <= 1
-  claim if succeeds { save_booking returned _ }
+  claim if succeeds { save_booking returned result.value }
 
-  // Nobody is turned away without a reason.
-  claim save_booking called
+  // Nobody is turned away without a reason. That includes after the save, which it would undo.
+  claim succeeds
+    or save_booking failed
     or has_lookup_failed()
     or find_offered(id: new.slot_id) returned none
     or any find_offered(_, _, id) returned some(slot) {
@@ -175,11 +176,10 @@ fn cancel(party: Party, edit tx: Tx, id: Int) -> Booking {
   claim if succeeds { save_cancellation(canceled: result) returned _ }
 
   // A lesson that's still to come can always be canceled.
-  claim save_cancellation called
-    or find_paid failed
-    or any find_paid(_, _, _) returned (booking, _) {
-      booking.status != :booked or any Clock.now returned now { booking.starts_at <= now }
-    }
+  claim succeeds or find_paid(id: id) failed or any find_paid(id: found_id) returned (booking, _) {
+    found_id == id
+      and (booking.status != :booked or any Clock.now returned now { booking.starts_at <= now })
+  }
 
   // The slot is withdrawn exactly if it's the tutor who cancels.
   claim before slots.withdraw(_, _, slot_id) {
