@@ -127,7 +127,7 @@ pub Tutor is verbs.Caller<Identity> {
 
 // A student or a tutor, as the side that cancels a lesson. There's no quota on that, since it adds
 // no booking or slot, and a student who had to wait could lose their credit.
-pub check Party { pub side: Side, id: Int }
+pub check Party { pub side: Side, pub id: Int }
 
 pub Party is verbs.Caller<Identity> {
   checks = ["student or tutor"]

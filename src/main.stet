@@ -9,7 +9,7 @@ import system
 import server/config
 import server/db { Db }
 import server/http
-import ./access { Role }
+import ./access { Role, Who }
 import ./accounts
 import ./bookings
 import ./database
@@ -31,6 +31,26 @@ claim never uses Db.write except [
 // So no other route can get around what's proved of `book` and `cancel`.
 claim never uses bookings.save_booking except [bookings.book]
 claim never uses bookings.save_cancellation except [bookings.cancel]
+
+// A student's or a tutor's write is made as the person whose token was checked in its transaction,
+// and in that person's role.
+claim before bookings.save_booking(_, student, _, _, _) inside db.change {
+  access.still_signed_in returned :student(student.id)
+}
+
+claim before bookings.save_cancellation(_, party, _, _, _, _) inside db.change {
+  any access.still_signed_in(_, _) returned who {
+    who == if party.side == :student { Who.student(party.id) } else { Who.tutor(party.id) }
+  }
+}
+
+claim before slots.offer_slot(tutor, _, _) inside db.change {
+  access.still_signed_in returned :tutor(tutor.id)
+}
+
+claim before slots.withdraw(_, tutor, _) inside db.change {
+  access.still_signed_in returned :tutor(tutor.id)
+}
 
 fn add_routes(edit router: http.Router<access.Identity>) {
   accounts.add_routes(edit router)
