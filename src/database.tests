@@ -135,6 +135,23 @@ test "the database only saves a cancellation that fits its notice" {
   })
 }
 
+test "the database won't add a booking that's already canceled" {
+  with_server(() => {
+    (ann, tom) = (student("Ann"), tutor("Tom"))
+    (pack, _) = (ann.buy(1, march(10)), tom.offer(march(5)))
+    status = each(Status.canceled_late, Status.canceled_with_notice)
+    at = each(march(2), march(4, 12), march(6))
+    expect outcome("""
+      insert into booking (slot_id, student_id, tutor_id, starts_at, ends_at, pack_id, credit_id,
+        booked_at, status, canceled_at)
+      select slot.id, student_id, tutor_id, starts_at, ends_at, pack_id, credit.id, now(), {status}, {at}
+      from slot, credit
+      """)
+      .contains("booking_begins_booked")
+    expect credits_in(pack) == "available 03-10"
+  })
+}
+
 fn extension(credit_id: Int, expires_at: Moment) -> Sql {
   "update credit set expires_at = {expires_at} where id = {credit_id}"
 }
