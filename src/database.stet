@@ -178,5 +178,7 @@ pub Migrations is db.Schema {
           order by expires_at, id limit 1)
         """,
     ).ignorable(),
+    // So that every cancellation is an update, which `cancellation_goes_by_notice` checks.
+    db_rules.on_insert("booking_begins_booked", "booking", "new.status = 'booked'").ignorable(),
   ]
 }
