@@ -61,27 +61,29 @@ A refusal is `{error}`. The school's own also have a `code`: `bad_expiry` or `ba
 The numbers are those of the rules in NOTES.md.
 
 **Proved of booking** (1, 2), in src/rules.stet and src/bookings.stet:
-- A request saves one booking at most, for the caller and the slot that they asked for, and only before it starts.
+- A request saves one booking at most, for the caller and the slot that they asked for, and only before it starts. The reply is the saved booking.
 - It takes the soonest-expiring credit that's valid when the lesson starts, of those that were found for that student.
-- Once a student's request reaches the handler, it's only turned away before the save if a lookup fails, the slot isn't on offer, has started or is taken, they have another lesson then, or none of those credits is valid.
+- Once a student's request reaches the handler, it's only turned away if a lookup or the save fails, the slot isn't on offer, has started or is taken, they have another lesson then, or none of those credits is valid.
 
 **Proved of canceling** (3, 4), in the same files:
-- A lesson that was found for the caller can be canceled exactly if it's still booked and hasn't started.
+- Once a request reaches the handler, and the lesson that it names is found for the caller, it's canceled exactly if it's still booked and hasn't started.
 - A student's cancellation counts as late exactly if it gives under 24 hours' notice, and leaves the credit's expiration alone. A tutor's is never late, and adds exactly 14 days to any expiration before the year 10000.
 - No cancellation shortens a credit's life, and a credit that was valid for the lesson hasn't expired when it's canceled.
 - That outcome is what's saved, once, for the booking that was asked for and the credit that was found with it. The reply is the saved booking. The slot is withdrawn exactly if the tutor cancels.
 
-**Where the proofs stop:** they can't see into SQL. "Found" means what a lookup returned, and "saved" means passed to the function that has the statement. That those statements read and write the right rows is checked by the database or tested, as below. The proofs also trust sign-in and the clock, and don't rule out a panic or a failed commit.
+**Proved of callers** (6, 8), in src/main.stet: a booking, a cancellation, an offer or a withdrawal is only saved after the function that checks the caller's token has passed in the same transaction, and it's saved as the person and in the role that this returned. The check itself is only tested.
 
-**Checked by the compiler:** only the functions that src/main.stet lists write to the school's tables, and only the two proved handlers call the ones that save a booking or a cancellation. Statements can only take their tables from src/access.stet.
+**Where the proofs stop:** they can't see into SQL. "Found" means what a lookup returned, and "saved" means passed to the function that has the statement. That those statements read and write the right rows is checked by the database or tested, as below. The proofs also trust sign-in and the clock, and don't rule out a panic or a failed commit. A cancellation's statements are sent with the commit, so that includes their failure.
+
+**Checked by the compiler:** only the functions that src/main.stet lists write to the school's tables, and only the two proved handlers call the ones that save a booking or a cancellation. Statements can only take their tables from src/access.stet. A route that writes can't take the caller that skips the token's second check.
 
 **Checked by the database at each commit,** and not proved. src/database.tests tries to break each of these:
 - No credit is spent twice, or spent again once it's forfeited. A booking has one of its student's own credits, which is valid when the lesson starts (1).
 - A new booking has the soonest-expiring of all the student's credits that are unused and valid, and the oldest of those that tie (2).
-- A booking is never deleted, or moved to another credit or slot. Its cancellation is final, and is dated before the lesson. A student's is late exactly if that date gives under 24 hours' notice (1, 3).
-- A credit's expiration is always its pack's, plus 14 days for each of its lessons that a tutor canceled. A credit never changes pack or is deleted, and a pack never changes (3, 4).
+- A booking begins as booked, and is never deleted, or moved to another credit or slot. Its cancellation is final, and is dated before the lesson. A student's is late exactly if that date gives under 24 hours' notice (1, 3).
+- A credit's expiration is always its pack's, plus 14 days for each of its lessons that a tutor canceled. A credit never changes pack or is deleted, and a pack's student and dates never change (3, 4).
 - Nobody has two lessons at once, and no slot is both booked and withdrawn (5).
 
-The database takes the server's word for who canceled and when, and doesn't stop someone who can truncate or alter its tables.
+The database takes the server's word for who canceled and when, and doesn't stop someone who can truncate or alter its tables. Nor does it stop a credit from being added to a pack that's already issued, which no route does.
 
-**Only tested:** sign-in and who may see, cancel or issue what (6), the report (7), the quota, the lists and the credits' states that they show, and that the lookups give no reason to refuse a valid request. The tests compare the server with a plain model of the school, try every route as every role, retry through crashes and lost replies, and race two real copies of it on one database. They also play scenes with and without a secret, to see that no reply gives away a student's other pack or who booked a slot. But ids count up, so their gaps show how many accounts, packs, credits and bookings the school has.
+**Only tested:** sign-in and who may see, cancel or issue what (6), the report (7), that a replaced token is refused (8), the quota and that it never stops a cancellation, the lists and the credits' states that they show, and that the lookups give no reason to refuse a valid request. The tests compare the server with a plain model of the school, try every route as every role, retry through crashes and lost replies, race two real copies of it on one database, and time its reads among 20,000 students and 300,000 bookings. They also play scenes with and without a secret, to see that no reply gives away a student's other pack or who booked a slot. But ids count up, so their gaps show how many accounts, packs, credits and bookings the school has, and how large a pack is.
