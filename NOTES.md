@@ -16,7 +16,7 @@
 5. Nobody is booked for two lessons at once, or for a slot that's withdrawn.
 6. Only the administrator issues credits. Other students can't see my packs or lessons, and only my tutor and I can cancel a lesson.
 7. The administrator's report has every student whose unused credits are about to expire, and nobody else.
-8. Once my token has been replaced, nobody can use the old one to act as me.
+8. Once my token has been replaced, the old one can't sign in, or finish sending a write.
 
 ## Other rules
 - Of credits that expire at the same instant, the one that was issued first is used first.
@@ -27,6 +27,6 @@
 - A slot can be booked until it starts. If that's under 24 hours away, the student can't cancel without forfeiting the credit.
 - One lesson may start at the instant that another ends.
 - A tutor sees the names of the students who have ever booked them, and is shown nothing of their packs but the ids on a booking. A student sees no other student. Someone else's pack or booking gets 404.
-- The administrator has no account, and can't book or cancel. Accounts and packs can't be edited or deleted. Tokens don't expire, so to lock someone out, replace theirs. A write that's still being sent then gets 401, though one that's already being saved may finish.
+- The administrator has no account, and can't book or cancel. Accounts and packs can't be edited or deleted. Tokens don't expire, so to lock someone out, replace theirs. A write that's still being sent is then refused, though one that's already being saved may finish.
 - A name has 1 to 100 characters. A pack has 1 to 1,000 credits, and expires in the next 100 years. A slot lasts 5 to 480 minutes, and starts in the next two years. The report looks 1 to 36,525 days ahead.
 - A student or a tutor may send 5,000 writes in 24 hours, counting those that are refused, and then gets 429. Cancellations don't count, and never get it. Each copy of the server counts for itself, and forgets when it restarts.
