@@ -3,7 +3,7 @@
 import keys
 import server/scenarios { anonymous }
 import server/two_worlds
-import ./school { admin, march, post_pack, student, tutor, with_server }
+import ./school { admin, march, post_pack, post_term, student, tutor, with_server }
 
 with scenarios, Keys, keys.KeyChecks = school.fake_keys()
 
@@ -18,6 +18,7 @@ test "neither another student nor her own tutor can tell that Ann has another pa
       outsiders: [bo.client, tom.client, anonymous()],
       () => post_pack(admin(), ann.id, 3, march(30)),
     )
+    expect post_term(tom.client, "2027-03-26T10:00", 2).status() == 201
     worlds.also_get(["/packs/{pack.int_at("id")}", "/packs?student_id={ann.id}"])
   })
 }
@@ -39,6 +40,7 @@ test "other students and tutors can't tell who booked a slot" {
     )
     expect bo.book(slot).text_at("code") == "slot_taken"
     for outsider in [bo, una] { expect outsider.cancel(booking.int_at("id")).status() == 404 }
+    expect post_term(una.client, "2027-03-04T19:00", 2).status() == 201
     worlds.also_get(["/bookings?student_id={ann.id}", "/bookings?tutor_id={tom.id}"])
   })
 }

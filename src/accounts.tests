@@ -69,6 +69,12 @@ test "no write by a student or a tutor is saved once their token has been replac
       (ann, "POST", "/bookings/{id}/cancel", "\{ \}"),
       (tom, "POST", "/bookings/{id}/cancel", "\{ \}"),
       (tom, "POST", "/slots", "\{\"starts_at\": \"{march(5)}\", \"minutes\": 60\}"),
+      (
+        tom,
+        "POST",
+        "/slots/weekly",
+        `{"first":"2027-03-05T10:00","zone":"UTC","minutes":60,"weeks":2}`,
+      ),
       (tom, "DELETE", "/slots/{open}", "\{ \}"),
     )
 

@@ -22,7 +22,7 @@ claim never uses Db.write except [
   accounts.add_account,
   accounts.replace_token,
   packs.issue_pack,
-  slots.offer_slot,
+  slots.offer,
   slots.withdraw,
   bookings.save_booking,
   bookings.save_cancellation,
@@ -44,7 +44,7 @@ claim before bookings.save_cancellation(_, party, _, _, _, _) inside db.change {
   }
 }
 
-claim before slots.offer_slot(tutor, _, _) inside db.change {
+claim before slots.offer(_, tutor, _, _) inside db.change {
   access.still_signed_in returned :tutor(tutor.id)
 }
 

@@ -4,7 +4,7 @@ import server/access_test { Customer }
 import server/request_search
 import server/scenarios
 import server/test_db
-import ./school { admin, credits_in, march, post_booking, student, tutor, with_server }
+import ./school { admin, credits_in, march, post_booking, post_term, student, tutor, with_server }
 
 with scenarios, Keys, keys.KeyChecks = school.fake_keys()
 
@@ -13,9 +13,11 @@ fn set_up_customer(name: Str) -> Customer {
   (pupil, teacher) = (student(name), tutor("A tutor"))
   _ = (pupil.buy(4, march(10)), pupil.buy(2, march(20)))
 
-  // Keep this before the other offers. If it comes after them, the access test can't try the routes
+  // Keep these before the other offers. If they come later, the access test can't try the routes
   // that write slots against `never_changes`, and only says so in a note.
   _ = teacher.client.delete("/slots/{teacher.offer(march(2))}")
+  term = post_term(teacher.client, "2027-03-08T10:00", 3, ["2027-03-15", "2027-03-22"])
+  _ = teacher.client.delete("/slots/{term.int_at("slots.0.id")}")
   offers = [3, 4, 5, 6, 7].map(day => teacher.offer(march(day)))
   ids = offers[..3].map(slot => pupil.book(slot).int_at("id"))
   _ = (pupil.cancel(ids[0]), teacher.cancel(ids[1]))

@@ -49,6 +49,19 @@ pub fn march(day: Int, hour: Int = 0) -> Moment {
   first + 24h * (day - 1) + 1h * hour
 }
 
+// A time in 2027, in UTC, such as "03-02T21:00".
+pub fn utc(text: Str) -> Moment {
+  time.parse("2027-{text}:00Z") else panic("that isn't a time")
+}
+
+// Like `with_server`, but the clock starts on 2027-01-06 at noon, as the cases about terms do.
+pub fn in_january(scene: fn()) {
+  with_server(() => {
+    scenarios.move_clock(utc("01-06T12:00") - Clock.now())
+    scene()
+  })
+}
+
 pub fn skip_to(moment: Moment) { scenarios.wait(moment - Clock.now(), jumps: 1) }
 
 pub fn post_pack(client: TestClient, student_id: Int, size: Int, expires_at: Moment) -> Reply {
@@ -83,6 +96,20 @@ pub fn post_slot(client: TestClient, starts_at: Moment, minutes: Int = 60) -> Re
 
 // Offers an hour, and returns the slot's id.
 pub fn Person.offer(self, starts_at: Moment) -> Int { post_slot(@client, starts_at).int_at("id") }
+
+pub fn post_term(
+  client: TestClient,
+  first: Str,
+  weeks: Int,
+  skip: List<Text> = [],
+  zone: Str = "America/New_York",
+) -> Reply {
+  term = json.object().put("first", first).put("zone", zone).put("minutes", 60).put("weeks", weeks)
+  client.post(
+    "/slots/weekly",
+    (if skip.is_empty() { term } else { term.put("skip", skip) }).finish(),
+  )
+}
 
 pub fn post_booking(client: TestClient, slot_id: Int) -> Reply {
   client.post("/bookings", json.object().put("slot_id", slot_id).finish())

@@ -2,14 +2,18 @@
 import error
 import json { Json }
 import sql { Row }
+import time
+import tzdata
 import server/db { Page, Tx }
 import server/http { Created }
 import server/owned
 import server/verbs { Verbs }
 import ./access { Tutor, User }
+import ./terms
 
 pub fn add_routes(edit router: http.Router<access.Identity>) {
   router.change("POST /slots", offer_slot)
+  router.change("POST /slots/weekly", offer_term)
   router.read("GET /slots", list_open_slots)
   router.change("DELETE /slots/:id", withdraw_slot)
 }
@@ -22,21 +26,68 @@ type Minutes = Int where 5 <= it <= 480
 data NewSlot is Json { starts_at: Moment, minutes: Minutes }
 
 fn offer_slot(tutor: Tutor, edit tx: Tx, new: NewSlot) -> Created<Slot> {
-  now = Clock.now()
-  error.check(
-    now < new.starts_at <= now + furthest_offer,
-    "A slot has to start in the next two years.",
-    code: "bad_start",
-  )
+  Created(offer(edit tx, tutor, new, Clock.now()) catch Refusal(why) {
+    fail error.new(why.status, "{why.reason}", code: "{why}")
+  })
+}
 
-  slot = tx.execute_one<Slot>("""
+table Refusal | status: u16 | reason: Literal {
+  bad_start   | 400         | "A slot has to start in the next two years."
+  tutor_busy  | 409         | "You already offer part of that time."
+}
+
+fn offer(edit tx: Tx, tutor: Tutor, new: NewSlot, now: Moment) -> Slot {
+  if not (now < new.starts_at <= now + furthest_offer) { fail Refusal.bad_start }
+  tx.execute_one<Slot>("""
     insert into {access.own_slots(tutor)} (tutor_id, starts_at, ends_at)
     values ({tutor.id}, {new.starts_at}, {new.starts_at + 1m * new.minutes})
     on conflict do nothing returning *
     """)
-    else fail error.conflict("You already offer part of that time.", code: "tutor_busy")
-  Created(slot)
+    else fail Refusal.tutor_busy
 }
+
+data NewTerm is Json {
+  first: terms.First,
+  zone: Text,
+  minutes: Minutes,
+  weeks: terms.Weeks,
+  skip: List<time.Date>?,
+}
+
+data Term is Json { slots: List<Slot> }
+
+// A refusal rolls back the earlier weeks' slots.
+fn offer_term(tutor: Tutor, edit tx: Tx, new: NewTerm) -> Created<Term> {
+  now = Clock.now()
+  place = tzdata.load(new.zone)
+    else fail error.bad_request("There's no such time zone.", code: "bad_zone")
+  every_week =
+    terms.dates(new.first.date, new.weeks) else fail refusal_on(new.first.date, :bad_start)
+  dates = terms.without(every_week, new.skip else []) else fail error.bad_request(
+    "You can only skip the term's own dates, and not all of them.",
+    code: "bad_skip",
+  )
+
+  var slots = List<Slot>()
+  for date in dates {
+    week = NewSlot { starts_at: terms.instant(place, date, new.first.time), minutes: new.minutes }
+    slots.push(offer(edit tx, tutor, week, now) catch Refusal(why) { fail refusal_on(date, why) })
+  }
+
+  Created(Term { slots })
+}
+
+fn refusal_on(date: time.Date, why: Refusal) -> error.Error {
+  error.new(why.status, "The slot on {in_words(date)} was refused. {why.reason}", code: "{why}")
+}
+
+// An error's message can hold numbers, but not a Date or its text.
+fn in_words(date: time.Date) -> error.Sentence {
+  (century, year) = (two_digits(date.year / 100), two_digits(date.year % 100))
+  "{century}{year}-{two_digits(date.month)}-{two_digits(date.day)}"
+}
+
+fn two_digits(n: Int) -> error.Sentence { "{n / 10}{n % 10}" }
 
 data Filter is http.Query { tutor_id: Int? = none, from: Moment? = none }
 
