@@ -240,7 +240,10 @@ pub type Bookings {}
 
 Bookings is tables.Shared {
   name = "booking"
-  fixed = ["slot_id", "student_id", "tutor_id", "starts_at", "ends_at", "pack_id", "credit_id"]
+  fixed = [
+    "slot_id", "student_id", "tutor_id", "starts_at", "ends_at", "pack_id", "credit_id",
+    "course_id",
+  ]
 }
 
 pub fn own_bookings(student: Student) -> sql.Writable<Bookings, sql.Everyone> {

@@ -1,5 +1,6 @@
 // Students book slots, for one credit each, and either side can cancel.
 import error
+import format
 import json { Json }
 import sql { Row }
 import server/db { Page, Tx }
@@ -31,7 +32,12 @@ data Booking is Json, Row {
   status: rules.Status,
   booked_at: Moment,
   canceled_at: Moment?,
+  course: format.Flat<InCourse>,
 }
+
+// It's a record of its own so that it's written as null, whereas `canceled_at` is left out.
+data InCourse is Row { course_id: Int? }
+InCourse is Json { writes_null = true }
 
 data NewBooking is Json { slot_id: Int }
 
@@ -138,12 +144,18 @@ fn show_booking(user: User, edit tx: Tx, id: Int) -> Booking {
   error.found(tx.find<Booking>(access.visible_bookings(user), id))
 }
 
-data Filter is http.Query { student_id: Int? = none, tutor_id: Int? = none, from: Moment? = none }
+data Filter is http.Query {
+  student_id: Int? = none,
+  tutor_id: Int? = none,
+  course_id: Int? = none,
+  from: Moment? = none,
+}
 
 fn list_bookings(user: User, filter: Filter, paging: owned.Wanted<100>) -> Page<Booking> {
   var bookings = access.visible_bookings(user)
   if filter.student_id is some(id) { bookings = bookings.where("student_id = {id}") }
   if filter.tutor_id is some(id) { bookings = bookings.where("tutor_id = {id}") }
+  if filter.course_id is some(id) { bookings = bookings.where("course_id = {id}") }
   if filter.from is some(from) { bookings = bookings.where("starts_at >= {from}") }
   db.page<Booking>(bookings, "starts_at, id", paging.page())
 }

@@ -74,9 +74,21 @@ test "a booking is seen by its student, its tutor and the administrator" {
       expect not client.get("/accounts").body.contains("Ann")
     }
 
-    for filter in ["student_id={bo.id}", "tutor_id={una.id}", "from={march(4)}"] {
+    for filter in ["student_id={bo.id}", "tutor_id={una.id}", "course_id=1", "from={march(4)}"] {
       expect admin().get("/bookings?{filter}").int_at("items.size") == 0
     }
+  })
+}
+
+test "a single booking has a null course_id, and no canceled_at until it's canceled" {
+  with_server(() => {
+    ann = student("Ann")
+    _ = ann.buy(1, march(20))
+    booking = ann.book(tutor("Tom").offer(march(3)))
+    expect booking.json_at("course_id") == "null" and not booking.contains("canceled_at")
+    expect ann.client.get("/bookings").json_at("items.0") == booking.body
+    canceled = ann.cancel(booking.int_at("id"))
+    expect canceled.json_at("course_id") == "null" and canceled.contains("canceled_at")
   })
 }
 

@@ -180,5 +180,38 @@ pub Migrations is db.Schema {
     ).ignorable(),
     // So that every cancellation is an update, which `cancellation_goes_by_notice` checks.
     db_rules.on_insert("booking_begins_booked", "booking", "new.status = 'booked'").ignorable(),
+    // A build from before courses can ignore these too. It takes their lessons for single ones.
+    db.step(
+      "create_course",
+      """
+        create table course (
+          id bigserial primary key,
+          student_id bigint not null references account,
+          tutor_id bigint not null references account,
+          unique (id, student_id, tutor_id))
+        """,
+    ).ignorable(),
+    db.step(
+      "add_booking_course",
+      """
+        alter table booking add column course_id bigint,
+          add constraint in_own_course foreign key (course_id, student_id, tutor_id)
+            references course (id, student_id, tutor_id) not valid
+        """,
+    ).ignorable(),
+    db.step("validate_booking_course", "alter table booking validate constraint in_own_course")
+      .ignorable(),
+    db.step(
+      "index_booking_by_course",
+      """
+        create index concurrently if not exists booking_by_course
+          on booking (course_id, starts_at, id) where course_id is not null
+        """,
+    ),
+    db_rules.on_update(
+      "booking_keeps_its_course",
+      "booking",
+      "new.course_id is not distinct from old.course_id",
+    ).ignorable(),
   ]
 }

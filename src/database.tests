@@ -205,6 +205,34 @@ test "the database only lets a booking take the soonest-expiring credit that's u
   })
 }
 
+test "the database keeps a lesson in the course that it began in, with the same two people" {
+  with_server(() => {
+    (ann, bo, tom, una) = (student("Ann"), student("Bo"), tutor("Tom"), tutor("Una"))
+    _ = (ann.buy(1, march(10)), tom.offer(march(5)))
+    for (pupil, teacher) in [(bo, tom), (ann, una), (ann, tom)] {
+      expect outcome("insert into course (student_id, tutor_id) values ({pupil.id}, {teacher.id})")
+        == "saved"
+    }
+
+    for (course, expected) in [(1, "in_own_course"), (2, "in_own_course"), (3, "saved")] {
+      expect outcome("""
+        insert into booking (slot_id, student_id, tutor_id, starts_at, ends_at, pack_id, credit_id,
+          booked_at, course_id)
+        select slot.id, student_id, tutor_id, starts_at, ends_at, pack_id, credit.id, now(), {course}
+        from slot, credit
+        """)
+        .contains(expected)
+    }
+
+    // Another rule refuses any update that isn't a cancellation.
+    expect outcome(
+      "update booking set course_id = null, status = 'canceled_with_notice', canceled_at = {march(2)}"
+    ).contains("booking_keeps_its_course")
+    expect outcome("update course set student_id = {bo.id}").contains("in_own_course")
+    expect outcome("delete from course").contains("in_own_course")
+  })
+}
+
 // As the first release would leave them. Tom has canceled twice, and offered the same time again.
 const first_release_rows: Sql = """
   insert into account (name, role) values ('Ann', 'student'), ('Tom', 'tutor');
@@ -224,6 +252,7 @@ const first_release_rows: Sql = """
 test "the later rules can be added to a database that the first release has used" {
   test_db.run(main.main, Migrations.steps[..10], inserts: [first_release_rows], () => {
     expect credits_in(1) == "available 04-07, spent 03-10"
+    expect admin().get("/bookings/3").json_at("course_id") == "null"
     tom = with_token("Tom", admin().post("/accounts/2/token", "").text_at("token"))
     expect tom.post("/bookings/3/cancel", "").status() == 200
     expect credits_in(1) == "available 04-07, available 03-24"
