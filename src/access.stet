@@ -279,3 +279,25 @@ fn uncanceled() -> sql.Rows<Bookings> { Bookings.rows().where("status = 'booked'
 pub fn is_slot_booked(edit tx: Tx, slot_id: Int) -> Bool {
   tx.one<Int>("select id from {uncanceled()} where slot_id = {slot_id}") is not none
 }
+
+// ## Courses
+
+pub type Courses {}
+
+Courses is tables.Shared {
+  name = "course"
+  fixed = ["student_id", "tutor_id"]
+}
+
+pub fn own_courses(student: Student) -> sql.Writable<Courses, sql.Everyone> {
+  Courses.rows().restrict_to("student_id = {student.id}")
+}
+
+pub fn visible_courses(user: User) -> sql.Rows<Courses> {
+  courses = Courses.rows().read_only()
+  match user.who {
+    :student(id) => courses.where("student_id = {id}")
+    :tutor(id) => courses.where("tutor_id = {id}")
+    :admin => courses
+  }
+}

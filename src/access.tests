@@ -19,6 +19,8 @@ test "neither another student nor her own tutor can tell that Ann has another pa
       () => post_pack(admin(), ann.id, 3, march(30)),
     )
     expect post_term(tom.client, "2027-03-26T10:00", 2).status() == 201
+    expect bo.book_course([tom.offer(march(6))]).status() == 201
+    expect bo.book_course([tom.offer(march(27))]).text_at("code") == "no_credit"
     worlds.also_get(["/packs/{pack.int_at("id")}", "/packs?student_id={ann.id}"])
   })
 }
@@ -39,6 +41,7 @@ test "other students and tutors can't tell who booked a slot" {
       () => cy.book(slot),
     )
     expect bo.book(slot).text_at("code") == "slot_taken"
+    expect bo.book_course([slot]).text_at("code") == "slot_taken"
     for outsider in [bo, una] { expect outsider.cancel(booking.int_at("id")).status() == 404 }
     expect post_term(una.client, "2027-03-04T19:00", 2).status() == 201
     worlds.also_get(["/bookings?student_id={ann.id}", "/bookings?tutor_id={tom.id}"])

@@ -66,6 +66,7 @@ test "no write by a student or a tutor is saved once their token has been replac
     (id, open) = (ann.book(tom.offer(march(3))).int_at("id"), tom.offer(march(4)))
     (sender, method, path, body) = each(
       (ann, "POST", "/bookings", "\{\"slot_id\": {open}\}"),
+      (ann, "POST", "/courses", "\{\"slot_ids\": [{open}]\}"),
       (ann, "POST", "/bookings/{id}/cancel", "\{ \}"),
       (tom, "POST", "/bookings/{id}/cancel", "\{ \}"),
       (tom, "POST", "/slots", "\{\"starts_at\": \"{march(5)}\", \"minutes\": 60\}"),

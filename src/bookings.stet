@@ -20,7 +20,7 @@ pub fn add_routes(edit router: http.Router<access.Identity>) {
   router.change("POST /bookings/:id/cancel", cancel)
 }
 
-data Booking is Json, Row {
+pub data Booking is Json, Row {
   id: Int,
   slot_id: Int,
   student_id: Int,
@@ -36,23 +36,24 @@ data Booking is Json, Row {
 }
 
 // It's a record of its own so that it's written as null, whereas `canceled_at` is left out.
-data InCourse is Row { course_id: Int? }
-InCourse is Json { writes_null = true }
+pub data InCourse is Row { course_id: Int? }
+pub InCourse is Json { writes_null = true }
 
 data NewBooking is Json { slot_id: Int }
 
 fn book(student: Student, edit tx: Tx, new: NewBooking) -> Created<Booking> {
   // What's saved is for the caller and the slot that they asked for, which hasn't started.
-  claim before save_booking(_, payer, slot, _, booked_at) {
+  claim before save_booking(_, payer, slot, _, booked_at, course_id) {
     payer.id == student.id
+      and course_id is none
       and last find_offered(id: new.slot_id) returned some(slot)
       and last Clock.now returned booked_at
       and booked_at < slot.starts_at
   }
 
   // It's paid for with the soonest-expiring valid credit of those that were found for them.
-  claim before save_booking(_, _, slot, credit, _) {
-    any packs.credits_to_choose_from(_, owner, as_of) returned unused {
+  claim before save_booking(_, _, slot, credit, _, _) {
+    any packs.credits_to_choose_from(_, owner, as_of, _) returned unused {
       owner.id == student.id
         and as_of <= slot.starts_at
         and unused.has(credit)
@@ -77,21 +78,29 @@ fn book(student: Student, edit tx: Tx, new: NewBooking) -> Created<Booking> {
   now = Clock.now()
   slot =
     find_offered(edit tx, student, new.slot_id) else fail error.not_found("There's no such slot.")
-  if slot.starts_at <= now {
-    fail error.conflict("That slot has started.", code: "started")
+  if obstacle(edit tx, student, slot, now) is some(problem) { fail refusal(problem) }
+  unused = packs.credits_to_choose_from(edit tx, student, now, lessons: 1)
+  credit = rules.credit_for(unused, slot.starts_at) else fail refusal(:no_credit)
+  Created(save_booking(edit tx, student, slot, credit, now, course_id: none))
+}
+
+// Returns what would stop the student from booking this slot, even with a credit for it.
+pub fn obstacle(edit tx: Tx, student: Student, slot: Slot, now: Moment) -> rules.Problem? {
+  if slot.starts_at <= now { return :started }
+  if access.is_slot_booked(edit tx, slot.id) { return :slot_taken }
+  if has_lesson_during(edit tx, student, slot) { return :student_busy }
+  none
+}
+
+pub fn refusal(problem: rules.Problem) -> error.Error {
+  reason: Literal = match problem {
+    :started => "That slot has started."
+    :slot_taken => "That slot is booked."
+    :student_busy => "You have another lesson then."
+    :no_credit => "You have no credit that's valid at that time."
   }
 
-  if access.is_slot_booked(edit tx, slot.id) {
-    fail error.conflict("That slot is booked.", code: "slot_taken")
-  }
-
-  if has_lesson_during(edit tx, student, slot) {
-    fail error.conflict("You have another lesson then.", code: "student_busy")
-  }
-
-  credit = rules.credit_for(packs.credits_to_choose_from(edit tx, student, now), slot.starts_at)
-    else fail error.conflict("You have no credit that's valid at that time.", code: "no_credit")
-  Created(save_booking(edit tx, student, slot, credit, now))
+  error.conflict("{reason}", code: "{problem}")
 }
 
 spec fn has_lookup_failed() -> Bool {
@@ -105,7 +114,7 @@ spec fn is_unbookable(slot: Slot, student: Student) -> Bool {
   any Clock.now returned now { slot.starts_at <= now }
     or access.is_slot_booked(slot_id: slot.id) returned true
     or has_lesson_during(slot: slot) returned true
-    or any packs.credits_to_choose_from(_, owner, as_of) returned unused {
+    or any packs.credits_to_choose_from(_, owner, as_of, _) returned unused {
       owner.id == student.id
         and as_of <= slot.starts_at
         and unused.all(credit => credit.expires_at <= slot.starts_at)
@@ -116,20 +125,21 @@ fn find_offered(edit tx: Tx, student: Student, id: Int) -> Slot? {
   tx.find<Slot>(access.offered_slots(student), id)
 }
 
-// After `book`'s checks, the row can only conflict with one that's being added at the same time.
-// With `on conflict`, Postgres then has `book` run again, and the checks say what's in the way.
-fn save_booking(
+// After a handler's checks, the row can only conflict with one that's being added at the same time.
+// With `on conflict`, Postgres then has it run again, and the checks say what's in the way.
+pub fn save_booking(
   edit tx: Tx,
   student: Student,
   slot: Slot,
   credit: rules.Credit,
   now: Moment,
+  course_id: Int?,
 ) -> Booking {
   row.required(tx.execute_one<Booking>("""
     insert into {access.own_bookings(student)}
-      (slot_id, student_id, tutor_id, starts_at, ends_at, pack_id, credit_id, booked_at)
+      (slot_id, student_id, tutor_id, starts_at, ends_at, pack_id, credit_id, booked_at, course_id)
     values ({slot.id}, {student.id}, {slot.tutor_id}, {slot.starts_at}, {slot.ends_at},
-      {credit.pack_id}, {credit.id}, {now})
+      {credit.pack_id}, {credit.id}, {now}, {course_id})
     on conflict do nothing returning *
     """))
 }

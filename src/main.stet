@@ -12,6 +12,7 @@ import server/http
 import ./access { Role, Who }
 import ./accounts
 import ./bookings
+import ./courses
 import ./database
 import ./packs
 import ./reports
@@ -26,15 +27,16 @@ claim never uses Db.write except [
   slots.withdraw,
   bookings.save_booking,
   bookings.save_cancellation,
+  courses.save_course,
 ]
 
-// So no other route can get around what's proved of `book` and `cancel`.
-claim never uses bookings.save_booking except [bookings.book]
+// So no other route can get around what's proved of these.
+claim never uses bookings.save_booking except [bookings.book, courses.book]
 claim never uses bookings.save_cancellation except [bookings.cancel]
 
 // A student's or a tutor's write is made as the person whose token was checked in its transaction,
 // and in that person's role.
-claim before bookings.save_booking(_, student, _, _, _) inside db.change {
+claim before bookings.save_booking(_, student, _, _, _, _) inside db.change {
   access.still_signed_in returned :student(student.id)
 }
 
@@ -57,6 +59,7 @@ fn add_routes(edit router: http.Router<access.Identity>) {
   packs.add_routes(edit router)
   slots.add_routes(edit router)
   bookings.add_routes(edit router)
+  courses.add_routes(edit router)
   reports.add_routes(edit router)
   router.health("/healthz", () => true)
 }

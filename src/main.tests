@@ -21,6 +21,9 @@ fn set_up_customer(name: Str) -> Customer {
   offers = [3, 4, 5, 6, 7].map(day => teacher.offer(march(day)))
   ids = offers[..3].map(slot => pupil.book(slot).int_at("id"))
   _ = (pupil.cancel(ids[0]), teacher.cancel(ids[1]))
+  course = pupil.book_course([teacher.offer(march(8)), teacher.offer(march(9))])
+  for at in 0..2 { _ = pupil.cancel(course.int_at("bookings.{at}.id")) }
+  _ = pupil.book_course([teacher.offer(march(11)), teacher.offer(march(12))])
   for path in ["/accounts", "/packs", "/slots", "/bookings"] {
     _ = pupil.client.get("{path}?after={pupil.client.get("{path}?limit=1").text_at("next")}")
   }
@@ -30,7 +33,11 @@ fn set_up_customer(name: Str) -> Customer {
     people: copy people,
     staff: [admin()],
     staff_only: ["POST /accounts/*", "POST /packs", "/reports/*"],
-    refused: [(pupil.client, "POST DELETE /slots/*"), (teacher.client, "POST /bookings")],
+    refused: [
+      (pupil.client, "POST DELETE /slots/*"),
+      (teacher.client, "POST /bookings"),
+      (teacher.client, "POST /courses"),
+    ],
     never_changes: [
       (people, "select id, name, role, token_hash::text from account order by id"),
       (people, "select * from pack order by id"),
@@ -50,6 +57,8 @@ test "each route keeps customers apart" {
       :shared_reply("GET /slots"),
       :shared_input("GET /slots", "tutor_id"),
       :shared_input("POST /bookings", "slot_id"),
+      // `:shared_input` has no effect on a list of ids. access.tests looks for leaks in the reply.
+      :shared("POST /courses"),
     ],
     read_rows: test_db.rows,
   )

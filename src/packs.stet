@@ -50,11 +50,19 @@ pub fn available_credits(user: User, now: Moment) -> sql.Rows<Credit> {
   credits(user, now).where("state = 'available' and expires_at > {now}")
 }
 
-// Credits that expire together are as good as each other, so this returns only the oldest of each.
-pub fn credits_to_choose_from(edit tx: Tx, student: Student, now: Moment) -> List<rules.Credit> {
+// Credits that expire together are as good as each other, so this returns only the oldest of each,
+// as many as there are lessons to pay for.
+pub fn credits_to_choose_from(
+  edit tx: Tx,
+  student: Student,
+  now: Moment,
+  lessons: Int,
+) -> List<rules.Credit> {
   tx.all<rules.Credit>("""
-    select distinct on (expires_at) id, pack_id, expires_at
-    from {available_credits(student.as_user(), now)} credit
+    select id, pack_id, expires_at from (
+      select id, pack_id, expires_at, row_number() over (partition by expires_at order by id) as place
+      from {available_credits(student.as_user(), now)} credit) credit
+    where place <= {lessons}
     order by expires_at, id
     """)
 }

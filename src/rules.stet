@@ -19,6 +19,32 @@ pub fn credit_for(unused: [Credit], lesson_starts_at: Moment) -> Credit? {
   unused.filter(credit => lesson_starts_at < credit.expires_at).min_by(credit => credit.expires_at)
 }
 
+// Why a lesson can't be booked.
+pub type Problem = started | slot_taken | student_busy | no_credit
+pub Problem is Json
+
+// A lesson that a student asks for, and anything but credits that's in its way.
+pub data Wanted { starts_at: Moment, obstacle: Problem? }
+
+pub type Verdict = paid_with(Credit) | refused(Problem)
+
+fn verdict_for(unused: [Credit], lesson: Wanted) -> Verdict {
+  if lesson.obstacle is some(problem) { return :refused(problem) }
+  :paid_with(credit_for(unused, lesson.starts_at) else return :refused(:no_credit))
+}
+
+// Says what would come of booking these lessons one after another, going on after any refusal.
+pub fn plan(unused: [Credit], lessons: [Wanted]) -> List<Verdict> {
+  var left = copy unused, verdicts = List<Verdict>()
+  for lesson in lessons {
+    verdict = verdict_for(left, lesson)
+    if verdict is :paid_with(spent) { left.retain(credit => credit.id != spent.id) }
+    verdicts.push(verdict)
+  }
+
+  verdicts
+}
+
 // Only `canceled_with_notice` and `canceled_by_tutor` give the credit back. The booking table's
 // `holds_credit` column says so.
 pub type Status = booked | canceled_with_notice | canceled_late | canceled_by_tutor

@@ -5,3 +5,23 @@ expect cancel(booked, :student, start - 24h).status == :canceled_with_notice
 expect cancel(booked, :student, start - 24h + 1us).status == :canceled_late
 expect cancel(booked, :tutor, start - 1us).credit_expires_at == start + 337h
 expect cancel(booked, each(Side.all), start) fails :started
+
+fn credit(id: Int, life: Duration) -> Credit { Credit { id, pack_id: 1, expires_at: start + life } }
+
+fn wanted(after: Duration, obstacle: Problem? = none) -> Wanted {
+  Wanted { starts_at: start + after, obstacle }
+}
+
+test "a plan spends each credit once, the first of any that tie, and none on a refusal" {
+  (late, early, twin) = (credit(1, 9h), credit(2, 3h), credit(3, 3h))
+  lessons = [wanted(0h, :slot_taken), wanted(1h), wanted(3h), wanted(4h), wanted(5h, :student_busy)]
+  expect plan([late, early, twin], lessons) == [
+    :refused(:slot_taken),
+    :paid_with(early),
+    :paid_with(late),
+    :refused(:no_credit),
+    :refused(:student_busy),
+  ]
+}
+
+expect plan([], [wanted(0h)]) == [:refused(:no_credit)]

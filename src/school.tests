@@ -120,3 +120,11 @@ pub fn Person.book(self, slot_id: Int) -> Reply { post_booking(@client, slot_id)
 pub fn Person.cancel(self, booking_id: Int) -> Reply {
   @client.post("/bookings/{booking_id}/cancel", "")
 }
+
+pub fn post_slot_ids(client: TestClient, path: Str, slot_ids: List<Int>) -> Reply {
+  client.post(path, json.object().put("slot_ids", slot_ids).finish())
+}
+
+pub fn Person.book_course(self, slot_ids: List<Int>) -> Reply {
+  post_slot_ids(@client, "/courses", slot_ids)
+}

@@ -1,0 +1,87 @@
+// A course is several lessons with one tutor, which a student books all together or not at all.
+import error
+import format
+import json { Json }
+import sql { Row }
+import server/db { Tx }
+import server/http { Created }
+import server/row
+import server/verbs { Verbs }
+import ./access { Student, User }
+import ./bookings { Booking }
+import ./packs
+import ./rules
+import ./slots { Slot }
+
+pub fn add_routes(edit router: http.Router<access.Identity>) {
+  router.change("POST /courses", book)
+  router.query("GET /courses/:id", show_course)
+}
+
+data Course is Json, Row { id: Int, student_id: Int, tutor_id: Int }
+data CourseDetails is Json { course: format.Flat<Course>, bookings: List<Booking> }
+
+type SlotIds = List<Int>
+  where 1 <= it.size <= 52 and Set.of(it).size == it.size, "must have 1 to 52 different slots"
+
+data NewCourse is Json { slot_ids: SlotIds }
+
+fn book(student: Student, edit tx: Tx, new: NewCourse) -> Created<CourseDetails> {
+  now = Clock.now()
+  lessons = find_slots(edit tx, student, new.slot_ids)
+  var credits = List<rules.Credit>()
+  for verdict in plan(edit tx, student, lessons, now) {
+    match verdict {
+      :paid_with(credit) => credits.push(credit)
+      :refused(problem) => fail bookings.refusal(problem)
+    }
+  }
+
+  course = save_course(edit tx, student, lessons[0].tutor_id)
+  var saved = List<Booking>()
+  for i, slot in lessons {
+    saved.push(bookings.save_booking(edit tx, student, slot, credits[i], now, course.id))
+  }
+
+  Created(CourseDetails { course: format.Flat(course), bookings: saved })
+}
+
+// Returns the slots, soonest first.
+fn find_slots(edit tx: Tx, student: Student, ids: SlotIds) -> List<Slot> {
+  found = tx.all<Slot>(
+    "select * from {access.offered_slots(student)} where id = any({ids}) order by starts_at"
+  )
+  if found.size != ids.size { fail error.not_found("There's no such slot.") }
+  error.check(
+    found.all(slot => slot.tutor_id == found[0].tutor_id),
+    "A course has one tutor.",
+    code: "mixed_tutors",
+  )
+  found
+}
+
+// One tutor's slots never overlap, so a course's lessons can only compete for credits.
+fn plan(edit tx: Tx, student: Student, lessons: [Slot], now: Moment) -> List<rules.Verdict> {
+  var wanted = List<rules.Wanted>()
+  for slot in lessons {
+    obstacle = bookings.obstacle(edit tx, student, slot, now)
+    wanted.push(rules.Wanted { starts_at: slot.starts_at, obstacle })
+  }
+
+  rules.plan(packs.credits_to_choose_from(edit tx, student, now, lessons.size), wanted)
+}
+
+fn save_course(edit tx: Tx, student: Student, tutor_id: Int) -> Course {
+  row.required(tx.execute_one<Course>("""
+    insert into {access.own_courses(student)} (student_id, tutor_id) values ({student.id}, {tutor_id})
+    returning *
+    """))
+}
+
+fn show_course(user: User, edit tx: Tx, id: Int) -> CourseDetails {
+  course = error.found(tx.find<Course>(access.visible_courses(user), id))
+  lessons = tx.all<Booking>(
+    "select * from {access.visible_bookings(user)} where course_id = {id} order by starts_at"
+  )
+  CourseDetails { course: format.Flat(course), bookings: lessons }
+}
