@@ -109,6 +109,18 @@ pub Student is verbs.Caller<Identity> {
 
 pub fn Student.as_user(self) -> User { User { who: :student(@id) } }
 
+// A student who asks what a booking would do. That saves nothing, so there's no quota on it.
+pub check Previewer { pub student: Student }
+
+pub Previewer is verbs.Caller<Identity> {
+  checks = ["student"]
+  may_write = false
+  fn admit(take by: SignedIn<Identity>, _given: (), edit _tx: NoDatabase) -> Previewer {
+    :student(id) = by.id.who else fail error.forbidden("Only a student can do that.")
+    Previewer { student: Student { id } }
+  }
+}
+
 pub check Tutor { pub id: Int }
 
 pub Tutor is verbs.Caller<Identity> {

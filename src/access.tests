@@ -19,8 +19,10 @@ test "neither another student nor her own tutor can tell that Ann has another pa
       () => post_pack(admin(), ann.id, 3, march(30)),
     )
     expect post_term(tom.client, "2027-03-26T10:00", 2).status() == 201
-    expect bo.book_course([tom.offer(march(6))]).status() == 201
-    expect bo.book_course([tom.offer(march(27))]).text_at("code") == "no_credit"
+    (soon, late) = (tom.offer(march(6)), tom.offer(march(27)))
+    expect bo.preview([soon, late]).text_at("lessons.1.problem") == "no_credit"
+    expect bo.book_course([late]).text_at("code") == "no_credit"
+    expect bo.book_course([soon]).status() == 201
     worlds.also_get(["/packs/{pack.int_at("id")}", "/packs?student_id={ann.id}"])
   })
 }
@@ -42,6 +44,7 @@ test "other students and tutors can't tell who booked a slot" {
     )
     expect bo.book(slot).text_at("code") == "slot_taken"
     expect bo.book_course([slot]).text_at("code") == "slot_taken"
+    expect bo.preview([slot]).text_at("lessons.0.problem") == "slot_taken"
     for outsider in [bo, una] { expect outsider.cancel(booking.int_at("id")).status() == 404 }
     expect post_term(una.client, "2027-03-04T19:00", 2).status() == 201
     worlds.also_get(["/bookings?student_id={ann.id}", "/bookings?tutor_id={tom.id}"])

@@ -7,7 +7,7 @@ import server/db { Tx }
 import server/http { Created }
 import server/row
 import server/verbs { Verbs }
-import ./access { Student, User }
+import ./access { Previewer, Student, User }
 import ./bookings { Booking }
 import ./packs
 import ./rules
@@ -15,6 +15,7 @@ import ./slots { Slot }
 
 pub fn add_routes(edit router: http.Router<access.Identity>) {
   router.change("POST /courses", book)
+  router.query("POST /courses/preview", preview)
   router.query("GET /courses/:id", show_course)
 }
 
@@ -44,6 +45,32 @@ fn book(student: Student, edit tx: Tx, new: NewCourse) -> Created<CourseDetails>
   }
 
   Created(CourseDetails { course: format.Flat(course), bookings: saved })
+}
+
+data Previewed {
+  slot_id: Int,
+  starts_at: Moment,
+  pack_id: Int? = none,
+  credit_id: Int? = none,
+  problem: rules.Problem? = none,
+}
+
+Previewed is Json { writes_null = true }
+
+data Preview is Json { lessons: List<Previewed> }
+
+fn preview(caller: Previewer, edit tx: Tx, new: NewCourse) -> Preview {
+  lessons = find_slots(edit tx, caller.student, new.slot_ids)
+  verdicts = plan(edit tx, caller.student, lessons, Clock.now())
+  Preview { lessons: List.filled_by(lessons.size, i => previewed(lessons[i], verdicts[i])) }
+}
+
+fn previewed(slot: Slot, verdict: rules.Verdict) -> Previewed {
+  lesson = Previewed { slot_id: slot.id, starts_at: slot.starts_at }
+  match verdict {
+    :paid_with(credit) => Previewed { ..lesson, pack_id: credit.pack_id, credit_id: credit.id }
+    :refused(problem) => Previewed { ..lesson, problem }
+  }
 }
 
 // Returns the slots, soonest first.

@@ -1,6 +1,6 @@
 import keys
 import tasks
-import server/scenarios
+import server/scenarios { Reply }
 import ./school {
   Person, admin, column, credits_in, in_january, post_slot_ids, post_term, skip_to, student, tutor,
   utc,
@@ -98,7 +98,7 @@ test "if any lesson can't be booked, none is, and the reply is the earliest one'
 
 test "a bad list is refused first, then a missing slot, and then several tutors" {
   with_term((ann, tom) => {
-    path = "/courses"
+    path = each("/courses", "/courses/preview")
     (unas, unknown) = (tutor("Una").offer(utc("03-01T10:00")), 99)
     expect tom.client.delete("/slots/{d}").status() == 204
     bad_lists: List<List<Int>> = [
@@ -146,5 +146,57 @@ test "a course and a single booking at once don't share a credit" {
 
     expect statuses.sorted() == [201, 409]
     expect count_bookings(ann) == if statuses[0] == 201 { 2 } else { 1 }
+  })
+}
+
+// ## Previews
+
+// Each lesson of a preview, as its slot, pack, credit and problem.
+fn lines(preview: Reply) -> List<Text> {
+  expect preview.status() == 200
+  List.filled_by(preview.int_at("lessons.size"), i => {
+    ["slot_id", "pack_id", "credit_id", "problem"]
+      .map(field => preview.json_at("lessons.{i}.{field}"))
+      .join(" ")
+  })
+}
+
+test "a preview shows the credits that booking then takes, and saves nothing" {
+  with_term((ann, _) => {
+    _ = (buy_p(ann), buy_q(ann))
+    preview = ann.preview([d, c, b, a])
+    expect lines(preview) == ["1 1 1 null", "2 1 2 null", "3 2 3 null", "4 2 4 null"]
+    expect credits_in(p) == "available 03-20, available 03-20" and count_bookings(ann) == 0
+
+    course = ann.book_course([d, c, b, a])
+    expect course.int_at("id") == 1
+    for field in ["slot_id", "starts_at", "pack_id", "credit_id"] {
+      expect column(course, field, "bookings") == column(preview, field, "lessons")
+    }
+  })
+}
+
+test "a lesson that has a problem uses up no credit, and the rest can be booked as shown" {
+  with_term((ann, _) => {
+    bob = student("Bob")
+    _ = (buy_p(ann), bob.buy(1, utc("06-01T00:00")))
+    expect bob.book(a).status() == 201
+    expect lines(ann.preview([a, b, c, d]))
+      == [`1 null null "slot_taken"`, "2 1 1 null", "3 1 2 null", `4 null null "no_credit"`]
+
+    refused = ann.book_course([a, b, c, d])
+    expect refused.status() == 409 and refused.text_at("code") == "slot_taken"
+    expect credits_in(p) == "available 03-20, available 03-20" and count_bookings(ann) == 0
+    expect column(ann.book_course([b, c]), "credit_id", "bookings") == "1 2"
+  })
+}
+
+test "a preview shows lessons that have started, or that clash with another" {
+  with_term((ann, _) => {
+    buy_p(ann)
+    expect ann.book(tutor("Una").offer(utc("03-09T20:01"))).int_at("credit_id") == 1
+    skip_to(utc("03-02T21:00"))
+    expect lines(ann.preview([c, b, a]))
+      == [`1 null null "started"`, `2 null null "student_busy"`, "3 1 2 null"]
   })
 }

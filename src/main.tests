@@ -11,7 +11,7 @@ with scenarios, Keys, keys.KeyChecks = school.fake_keys()
 // A customer is a student and their tutor. A tutor's name is public, so it isn't the customer's.
 fn set_up_customer(name: Str) -> Customer {
   (pupil, teacher) = (student(name), tutor("A tutor"))
-  _ = (pupil.buy(4, march(10)), pupil.buy(2, march(20)))
+  _ = (pupil.buy(4, march(10)), pupil.buy(6, march(20)))
 
   // Keep these before the other offers. If they come later, the access test can't try the routes
   // that write slots against `never_changes`, and only says so in a note.
@@ -21,6 +21,7 @@ fn set_up_customer(name: Str) -> Customer {
   offers = [3, 4, 5, 6, 7].map(day => teacher.offer(march(day)))
   ids = offers[..3].map(slot => pupil.book(slot).int_at("id"))
   _ = (pupil.cancel(ids[0]), teacher.cancel(ids[1]))
+  _ = pupil.preview([offers[3], offers[4]])
   course = pupil.book_course([teacher.offer(march(8)), teacher.offer(march(9))])
   for at in 0..2 { _ = pupil.cancel(course.int_at("bookings.{at}.id")) }
   _ = pupil.book_course([teacher.offer(march(11)), teacher.offer(march(12))])
@@ -37,6 +38,7 @@ fn set_up_customer(name: Str) -> Customer {
       (pupil.client, "POST DELETE /slots/*"),
       (teacher.client, "POST /bookings"),
       (teacher.client, "POST /courses"),
+      (teacher.client, "POST /courses/preview"),
     ],
     never_changes: [
       (people, "select id, name, role, token_hash::text from account order by id"),
@@ -57,8 +59,10 @@ test "each route keeps customers apart" {
       :shared_reply("GET /slots"),
       :shared_input("GET /slots", "tutor_id"),
       :shared_input("POST /bookings", "slot_id"),
-      // `:shared_input` has no effect on a list of ids. access.tests looks for leaks in the reply.
+      // `:shared_input` has no effect on a list of ids. access.tests looks for leaks in the
+      // replies.
       :shared("POST /courses"),
+      :shared("POST /courses/preview"),
     ],
     read_rows: test_db.rows,
   )

@@ -128,3 +128,7 @@ pub fn post_slot_ids(client: TestClient, path: Str, slot_ids: List<Int>) -> Repl
 pub fn Person.book_course(self, slot_ids: List<Int>) -> Reply {
   post_slot_ids(@client, "/courses", slot_ids)
 }
+
+pub fn Person.preview(self, slot_ids: List<Int>) -> Reply {
+  post_slot_ids(@client, "/courses/preview", slot_ids)
+}
