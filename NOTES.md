@@ -30,6 +30,7 @@
 - A term's zone is checked first, then its `skip`, and then its slots. The date in a slot's refusal is the local one, which is the one to skip. A date may be skipped twice, and a zone's name is case-sensitive.
 - A term's slots are fixed instants. They don't move if the zone's rules change later.
 - A lesson stays in its course once it's canceled. If its slot is booked again, that's a new booking, outside the course.
+- To cancel all that's left of a course, send `{}`. A request with no body gets 400, and one whose `until` isn't after its `from` gets `nothing_to_cancel`.
 - A tutor sees the names of the students who have ever booked them, and is shown nothing of their packs but the ids on a booking. A student sees no other student. Someone else's pack, booking or course gets 404.
 - The administrator has no account, and can't book or cancel. Accounts and packs can't be edited or deleted. Tokens don't expire, so to lock someone out, replace theirs. A write that's still being sent is then refused, though one that's already being saved may finish.
 - A name has 1 to 100 characters. A pack has 1 to 1,000 credits, and expires in the next 100 years. A slot lasts 5 to 480 minutes, and starts in the next two years. The report looks 1 to 36,525 days ahead.

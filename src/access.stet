@@ -152,6 +152,10 @@ pub Party is verbs.Caller<Identity> {
   }
 }
 
+pub fn Party.as_user(self) -> User {
+  User { who: if @side == :student { :student(@id) } else { :tutor(@id) } }
+}
+
 pub fn Party.as_tutor(self) -> Tutor? {
   if @side == :tutor { Tutor { id: @id } } else { none }
 }

@@ -63,12 +63,15 @@ test "no write by a student or a tutor is saved once their token has been replac
   with_server(() => {
     (ann, tom) = (student("Ann"), tutor("Tom"))
     _ = ann.buy(2, march(20))
-    (id, open) = (ann.book(tom.offer(march(3))).int_at("id"), tom.offer(march(4)))
+    (id, open) =
+      (ann.book_course([tom.offer(march(3))]).int_at("bookings.0.id"), tom.offer(march(4)))
     (sender, method, path, body) = each(
       (ann, "POST", "/bookings", "\{\"slot_id\": {open}\}"),
       (ann, "POST", "/courses", "\{\"slot_ids\": [{open}]\}"),
       (ann, "POST", "/bookings/{id}/cancel", "\{ \}"),
       (tom, "POST", "/bookings/{id}/cancel", "\{ \}"),
+      (ann, "POST", "/courses/1/cancel", "\{ \}"),
+      (tom, "POST", "/courses/1/cancel", "\{ \}"),
       (tom, "POST", "/slots", "\{\"starts_at\": \"{march(5)}\", \"minutes\": 60\}"),
       (
         tom,

@@ -171,16 +171,28 @@ fn list_bookings(user: User, filter: Filter, paging: owned.Wanted<100>) -> Page<
 }
 
 fn cancel(party: Party, edit tx: Tx, id: Int) -> Booking {
+  // It's canceled once, by the caller and at the time of the request, and nothing else refuses it.
+  claim before cancel_at(_, by, booking_id, now) {
+    by == party and booking_id == id and last Clock.now returned now
+  }
+
+  claim cancel_at.calls.size <= 1
+  claim if succeeds { cancel_at returned result } else { cancel_at failed }
+
+  cancel_at(edit tx, party, id, Clock.now())
+}
+
+pub fn cancel_at(edit tx: Tx, party: Party, id: Int, now: Moment) -> Booking {
   // The decision is about the booking that was asked for and its own credit, by the caller's side,
-  // at the time of the request. What's saved is that decision, and nothing else about them changes.
+  // at that time. What's saved is that decision, and nothing else about them changes.
   claim before save_cancellation(_, _, booking, canceled, credit, credit_after) {
     last find_paid(id: id) returned (booking, credit)
-      and any rules.cancel(lesson, by, now) returned decided {
+      and any rules.cancel(lesson, by, at) returned decided {
         lesson.status == booking.status
           and lesson.starts_at == booking.starts_at
           and lesson.credit_expires_at == credit.expires_at
           and by == party.side
-          and last Clock.now returned now
+          and at == now
           and canceled == Booking { ..booking, status: decided.status, canceled_at: now }
           and credit_after == rules.Credit { ..credit, expires_at: decided.credit_expires_at }
       }
@@ -189,7 +201,7 @@ fn cancel(party: Party, edit tx: Tx, id: Int) -> Booking {
   // A student never loses a credit after giving a day's notice, or because of their tutor.
   claim before save_cancellation(_, _, booking, canceled, _, _) {
     if canceled.status == :canceled_late {
-      party.side == :student and any Clock.now returned now { booking.starts_at - now < 24h }
+      party.side == :student and booking.starts_at - now < 24h
     }
   }
 
@@ -199,8 +211,7 @@ fn cancel(party: Party, edit tx: Tx, id: Int) -> Booking {
 
   // A lesson that's still to come can always be canceled.
   claim succeeds or find_paid(id: id) failed or any find_paid(id: found_id) returned (booking, _) {
-    found_id == id
-      and (booking.status != :booked or any Clock.now returned now { booking.starts_at <= now })
+    found_id == id and (booking.status != :booked or booking.starts_at <= now)
   }
 
   // The slot is withdrawn exactly if it's the tutor who cancels.
@@ -211,7 +222,6 @@ fn cancel(party: Party, edit tx: Tx, id: Int) -> Booking {
 
   claim if succeeds and party.side == :tutor { slots.withdraw returned _ }
 
-  now = Clock.now()
   (booking, credit) = find_paid(edit tx, party, id)
   lesson = rules.Lesson {
     status: booking.status,

@@ -1,4 +1,4 @@
-// A course is several lessons with one tutor, which a student books all together or not at all.
+// A course is several lessons with one tutor, which are booked all together or not at all.
 import error
 import format
 import json { Json }
@@ -7,7 +7,7 @@ import server/db { Tx }
 import server/http { Created }
 import server/row
 import server/verbs { Verbs }
-import ./access { Previewer, Student, User }
+import ./access { Party, Previewer, Student, User }
 import ./bookings { Booking }
 import ./packs
 import ./rules
@@ -17,6 +17,7 @@ pub fn add_routes(edit router: http.Router<access.Identity>) {
   router.change("POST /courses", book)
   router.query("POST /courses/preview", preview)
   router.query("GET /courses/:id", show_course)
+  router.change("POST /courses/:id/cancel", cancel)
 }
 
 data Course is Json, Row { id: Int, student_id: Int, tutor_id: Int }
@@ -111,4 +112,31 @@ fn show_course(user: User, edit tx: Tx, id: Int) -> CourseDetails {
     "select * from {access.visible_bookings(user)} where course_id = {id} order by starts_at"
   )
   CourseDetails { course: format.Flat(course), bookings: lessons }
+}
+
+data Span is Json { from: Moment?, until: Moment? }
+
+fn Span.cancels(self, booking: Booking, now: Moment) -> Bool {
+  if @from is some(from) and booking.starts_at < from { return false }
+  if @until is some(until) and booking.starts_at >= until { return false }
+  booking.status == :booked and now < booking.starts_at
+}
+
+fn cancel(party: Party, edit tx: Tx, id: Int, span: Span) -> CourseDetails {
+  now = Clock.now()
+  var course = show_course(party.as_user(), edit tx, id)
+  if not course.bookings.any(booking => span.cancels(booking, now)) {
+    fail error.conflict(
+      "None of that course's lessons can be canceled then.",
+      code: "nothing_to_cancel",
+    )
+  }
+
+  for edit booking in course.bookings {
+    if span.cancels(booking, now) {
+      booking = bookings.cancel_at(edit tx, party, booking.id, now)
+    }
+  }
+
+  course
 }

@@ -200,3 +200,93 @@ test "a preview shows lessons that have started, or that clash with another" {
       == [`1 null null "started"`, `2 null null "student_busy"`, "3 1 2 null"]
   })
 }
+
+// ## Cancellations
+
+// Runs a scene in which Ann has booked the whole term as course 1, with P and Q.
+fn with_course(scene: fn(Person, Person)) {
+  with_term((ann, tom) => {
+    _ = (buy_p(ann), buy_q(ann))
+    expect ann.book_course([d, c, b, a]).int_at("id") == 1
+    scene(ann, tom)
+  })
+}
+
+fn statuses(course: Reply) -> Text { column(course, "status", "bookings") }
+
+test "a student's cancellation of a course goes by each lesson's own notice" {
+  with_course((ann, _) => {
+    skip_to(utc("03-09T09:00"))
+    for other in [student("Bob"), tutor("Una")] { expect other.cancel_course(1).status() == 404 }
+    expect admin().post("/courses/1/cancel", `{}`).status() == 403
+
+    course = ann.cancel_course(1)
+    expect course.status() == 200 and course.body == ann.client.get("/courses/1").body
+    expect statuses(course) == "booked canceled_late canceled_with_notice canceled_with_notice"
+    expect course.text_at("bookings.1.canceled_at") == course.text_at("bookings.3.canceled_at")
+    expect credits_in(p) == "spent 03-20, forfeited 03-20"
+    expect credits_in(q) == "available 06-01, available 06-01, available 06-01"
+    expect column(ann.client.get("/slots"), "id") == "{b} {c} {d}"
+
+    again = ann.cancel_course(1)
+    expect again.status() == 409 and again.text_at("code") == "nothing_to_cancel"
+  })
+}
+
+test "a tutor cancels the lessons from one instant, and up to but not at another" {
+  with_course((ann, tom) => {
+    course = tom.cancel_course(1, from: utc("03-09T21:00"), until: utc("03-30T20:00"))
+    expect statuses(course) == "booked canceled_by_tutor canceled_by_tutor booked"
+    expect course.body == admin().get("/courses/1").body
+    for slot in [b, c] { expect ann.book(slot).status() == 404 }
+    expect credits_in(p) == "spent 03-20, available 04-03"
+    expect credits_in(q) == "available 06-15, spent 06-01, available 06-01"
+  })
+}
+
+test "a course's cancellation leaves alone what's canceled, outside its span or not in the course" {
+  with_course((ann, tom) => {
+    expect ann.cancel(ann.client.get("/courses/1").int_at("bookings.2.id")).status() == 200
+    single = ann.book(c).int_at("id")
+    for (from, until) in [
+      ("03-09T21:00", "03-09T21:00"),
+      ("04-01T00:00", "03-01T00:00"),
+      ("03-09T21:01", "03-30T20:00"),
+    ] {
+      expect tom.cancel_course(1, utc(from), utc(until)).text_at("code") == "nothing_to_cancel"
+    }
+
+    expect statuses(ann.cancel_course(1, until: utc("03-02T21:01")))
+      == "canceled_with_notice booked canceled_with_notice booked"
+    expect statuses(tom.cancel_course(1, from: utc("03-09T21:01")))
+      == "canceled_with_notice booked canceled_with_notice canceled_by_tutor"
+    expect ann.client.get("/bookings/{single}").text_at("status") == "booked"
+  })
+}
+
+test "a course isn't canceled by a request with a misspelled span, or with no body" {
+  with_course((ann, _) => {
+    for body in [`{"untill": "2027-03-03T00:00:00Z"}`, `{"until": "2027-03-03"}`, ""] {
+      expect ann.client.post("/courses/1/cancel", body).status() == 400
+    }
+
+    expect statuses(ann.client.get("/courses/1")) == "booked booked booked booked"
+  })
+}
+
+test "when both sides cancel a course at once, one of them cancels all of it" {
+  with_course((ann, tom) => {
+    sides = [ann, tom]
+    replies = simulate(only: [], () => tasks.map_index(2, i => sides[i].cancel_course(1)))
+    winner = if replies[0].status() == 200 { 0 } else { 1 }
+    expect replies[1 - winner].text_at("code") == "nothing_to_cancel"
+    (status, credits) = if winner == 0 {
+      ("canceled_with_notice", "available 03-20, available 03-20")
+    } else {
+      ("canceled_by_tutor", "available 04-03, available 04-03")
+    }
+
+    expect statuses(admin().get("/courses/1")) == [status; 4].join(" ")
+    expect credits_in(p) == credits
+  })
+}

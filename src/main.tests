@@ -23,7 +23,7 @@ fn set_up_customer(name: Str) -> Customer {
   _ = (pupil.cancel(ids[0]), teacher.cancel(ids[1]))
   _ = pupil.preview([offers[3], offers[4]])
   course = pupil.book_course([teacher.offer(march(8)), teacher.offer(march(9))])
-  for at in 0..2 { _ = pupil.cancel(course.int_at("bookings.{at}.id")) }
+  _ = pupil.cancel_course(course.int_at("id"), from: march(8), until: march(10))
   _ = pupil.book_course([teacher.offer(march(11)), teacher.offer(march(12))])
   for path in ["/accounts", "/packs", "/slots", "/bookings"] {
     _ = pupil.client.get("{path}?after={pupil.client.get("{path}?limit=1").text_at("next")}")

@@ -132,3 +132,10 @@ pub fn Person.book_course(self, slot_ids: List<Int>) -> Reply {
 pub fn Person.preview(self, slot_ids: List<Int>) -> Reply {
   post_slot_ids(@client, "/courses/preview", slot_ids)
 }
+
+pub fn Person.cancel_course(self, id: Int, from: Moment? = none, until: Moment? = none) -> Reply {
+  var span = json.object()
+  if from is some(moment) { span = span.put("from", moment) }
+  if until is some(moment) { span = span.put("until", moment) }
+  @client.post("/courses/{id}/cancel", span.finish())
+}
