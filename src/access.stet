@@ -8,10 +8,10 @@ import sql { Row }
 import server/auth
 import server/db { Tx }
 import server/http { SignedIn, Staff }
-import server/rate
 import server/row_ids { Id }
 import server/tables
 import server/verbs { NoDatabase }
+import ./quota
 import ./rules { Side }
 
 // ## Callers
@@ -87,17 +87,13 @@ pub User is verbs.Caller<Identity> {
 
 pub fn admin_as_user(_: Admin) -> User { User { who: :admin } }
 
-// Canceled bookings and withdrawn slots are kept, so without a quota one account could fill the
-// database.
-const write_quota = rate.Rate { name: "writes", n: 5_000, per: 24h }
-
 pub check Student { pub id: Int }
 
 pub Student is verbs.Caller<Identity> {
   checks = ["student"]
 
   fn enter(by: SignedIn<Identity>, _request: http.Request) {
-    rate.enforce(write_quota, account_key(by.id))
+    quota.charge_request(account_key(by.id))
   }
 
   fn admit(take by: SignedIn<Identity>, _given: (), edit tx: Tx) -> Student {
@@ -105,6 +101,10 @@ pub Student is verbs.Caller<Identity> {
       still_signed_in(edit tx, by.id) else fail error.forbidden("Only a student can do that.")
     Student { id }
   }
+}
+
+pub Student is quota.Charged {
+  fn account(by: SignedIn<Identity>) -> Text { account_key(by.id) }
 }
 
 pub fn Student.as_user(self) -> User { User { who: :student(@id) } }
@@ -127,7 +127,7 @@ pub Tutor is verbs.Caller<Identity> {
   checks = ["tutor"]
 
   fn enter(by: SignedIn<Identity>, _request: http.Request) {
-    rate.enforce(write_quota, account_key(by.id))
+    quota.charge_request(account_key(by.id))
   }
 
   fn admit(take by: SignedIn<Identity>, _given: (), edit tx: Tx) -> Tutor {
@@ -135,6 +135,10 @@ pub Tutor is verbs.Caller<Identity> {
       still_signed_in(edit tx, by.id) else fail error.forbidden("Only a tutor can do that.")
     Tutor { id }
   }
+}
+
+pub Tutor is quota.Charged {
+  fn account(by: SignedIn<Identity>) -> Text { account_key(by.id) }
 }
 
 // A student or a tutor, as the side that cancels a lesson. There's no quota on that, since it adds

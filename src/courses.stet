@@ -10,11 +10,12 @@ import server/verbs { Verbs }
 import ./access { Party, Previewer, Student, User }
 import ./bookings { Booking }
 import ./packs
+import ./quota
 import ./rules
 import ./slots { Slot }
 
 pub fn add_routes(edit router: http.Router<access.Identity>) {
-  router.change("POST /courses", book)
+  quota.add_batch_route(edit router, "POST /courses", book)
   router.query("POST /courses/preview", preview)
   router.query("GET /courses/:id", show_course)
   router.change("POST /courses/:id/cancel", cancel)
@@ -27,6 +28,10 @@ type SlotIds = List<Int>
   where 1 <= it.size <= 52 and Set.of(it).size == it.size, "must have 1 to 52 different slots"
 
 data NewCourse is Json { slot_ids: SlotIds }
+
+NewCourse is quota.Batch {
+  fn count(self) -> Int { @slot_ids.size }
+}
 
 fn book(student: Student, edit tx: Tx, new: NewCourse) -> Created<CourseDetails> {
   now = Clock.now()

@@ -4,7 +4,9 @@ import server/access_test { Customer }
 import server/request_search
 import server/scenarios
 import server/test_db
-import ./school { admin, credits_in, march, post_booking, post_term, student, tutor, with_server }
+import ./school {
+  admin, credits_in, march, post_booking, post_slot_ids, post_term, student, tutor, with_server,
+}
 
 with scenarios, Keys, keys.KeyChecks = school.fake_keys()
 
@@ -71,6 +73,41 @@ test "each route keeps customers apart" {
 test "no request panics or breaks one of the database's rules" (seed: request_search.Seed) {
   set_time_limit(5m)
   request_search.run(with_server, seed, set_up_customer)
+}
+
+test "whatever fails, a term and a course are saved whole or not at all, and retries save them once" {
+  set_time_limit(5m)
+  with_server(() => {
+    (ann, tom) = (student("Ann"), tutor("Tom"))
+    pack = ann.buy(2, march(20))
+    offerer = tom.client.with_header("idempotency-key", "offer")
+    booker = ann.client.with_header("idempotency-key", "book")
+    canceler = tom.client.with_header("idempotency-key", "cancel")
+    stage = each(0..3)
+    if stage == 0 {
+      simulate(() => { _ = post_term(offerer, "2027-03-05T10:00", 2) })
+    }
+
+    expect admin().get("/slots").int_at("items.size") is 0 | 2
+    term = post_term(offerer, "2027-03-05T10:00", 2)
+
+    ids: List<Int> = [term.int_at("slots.0.id"), term.int_at("slots.1.id")]
+    if stage == 1 {
+      simulate(() => { _ = post_slot_ids(booker, "/courses", ids) })
+    }
+
+    expect credits_in(pack) is "available 03-20, available 03-20" | "spent 03-20, spent 03-20"
+    path = "/courses/{post_slot_ids(booker, "/courses", ids).int_at("id")}/cancel"
+
+    if stage == 2 {
+      simulate(() => { _ = canceler.post(path, `{}`) })
+    }
+
+    expect credits_in(pack) is "spent 03-20, spent 03-20" | "available 04-03, available 04-03"
+    expect canceler.post(path, `{}`).status() == 200
+    expect credits_in(pack) == "available 04-03, available 04-03"
+    expect ann.client.get("/bookings").int_at("items.size") == 2
+  })
 }
 
 test "whatever fails, retries spend one credit and extend it once" {

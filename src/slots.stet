@@ -9,11 +9,12 @@ import server/http { Created }
 import server/owned
 import server/verbs { Verbs }
 import ./access { Tutor, User }
+import ./quota
 import ./terms
 
 pub fn add_routes(edit router: http.Router<access.Identity>) {
   router.change("POST /slots", offer_slot)
-  router.change("POST /slots/weekly", offer_term)
+  quota.add_batch_route(edit router, "POST /slots/weekly", offer_term)
   router.read("GET /slots", list_open_slots)
   router.change("DELETE /slots/:id", withdraw_slot)
 }
@@ -52,6 +53,10 @@ data NewTerm is Json {
   minutes: Minutes,
   weeks: terms.Weeks,
   skip: List<time.Date>?,
+}
+
+NewTerm is quota.Batch {
+  fn count(self) -> Int { @weeks - Set.of(@skip else []).size }
 }
 
 data Term is Json { slots: List<Slot> }

@@ -1,0 +1,82 @@
+import keys
+import tasks
+import server/scenarios { Reply }
+import server/test_db
+import ./school {
+  Person, admin, column, march, post_slot, post_slot_ids, post_term, student, tutor, with_server,
+}
+
+with scenarios, Keys, keys.KeyChecks = school.fake_keys()
+
+// A term whose time of the week is different for each `n` up to 167.
+fn Person.offer_term(self, n: Int, weeks: Int, skip: List<Text> = []) -> Reply {
+  post_term(@client, "{march(2, n)}"[..16], weeks, skip, zone: "UTC")
+}
+
+// Uses up the person's writes, and returns how many there were.
+fn writes_left(person: Person, path: Str) -> Int {
+  var count = 0
+  while person.client.post(path, "").status() == 400 { count += 1 }
+  expect person.client.post(path, "").status() == 429
+  count
+}
+
+test "a term counts once for each slot that's saved, and once if it's refused or repeated" {
+  set_time_limit(5m)
+  with_server(() => {
+    tom = tutor("Tom")
+    retrying = Person { ..tom, client: tom.client.with_header("idempotency-key", "k") }
+    skip: List<Text> = ["2027-03-09", "2027-03-16", "2027-03-09"]
+    first = retrying.offer_term(0, 52, skip)
+    expect first.int_at("slots.size") == 50
+    expect retrying.offer_term(0, 52, skip).body == first.body
+    expect tom.offer_term(0, 52).text_at("code") == "tutor_busy"
+    expect tom.offer_term(1, 1, skip).text_at("code") == "bad_skip"
+    expect tom.offer_term(1, 1).status() == 201
+    expect writes_left(tom, "/slots/weekly") == 5_000 - 50 - 4
+  })
+}
+
+test "terms that are offered at once can't take a tutor past the quota" {
+  set_time_limit(5m)
+  with_server(() => {
+    tom = tutor("Tom")
+    for n in 0..95 { expect tom.offer_term(n, 52).status() == 201 }
+
+    // Of the 60 that are left, one term takes 52, and the other three are refused.
+    statuses = tasks.map_index(4, i => tom.offer_term(95 + i, 52).status())
+    expect statuses.sorted() == [201, 429, 429, 429]
+
+    // This leaves 4, and then 3, which a term can use to the last one.
+    expect tom.offer_term(0, 52).text_at("code") == "tutor_busy"
+    too_long = tom.offer_term(100, 5)
+    expect too_long.status() == 429 and too_long.header("retry-after").to_int() is some(1..=86_400)
+    expect tom.offer_term(100, 3).status() == 201
+    expect post_slot(tom.client, march(1, 20)).status() == 429
+    expect test_db.rows("select count(*) from slot") == [["4995"]]
+  })
+}
+
+test "a course counts once for each lesson, and its previews and cancellations don't count" {
+  set_time_limit(5m)
+  with_server(() => {
+    (ann, tom) = (student("Ann"), tutor("Tom"))
+    _ = (ann.buy(6, march(99)), tom.offer_term(24, 6))
+    retrying = ann.client.with_header("idempotency-key", "k")
+    for _ in 0..2 {
+      expect post_slot_ids(retrying, "/courses", [1, 2, 3]).int_at("id") == 1
+    }
+
+    expect ann.book_course([3, 4, 5]).text_at("code") == "slot_taken"
+    expect ann.preview([4, 5]).status() == 200 and ann.preview([]).status() == 400
+    expect ann.cancel_course(1, until: march(4)).status() == 200
+    expect ann.cancel_course(9).status() == 404
+    for _ in 5..4_998 { expect ann.client.post("/courses", "").status() == 400 }
+
+    expect ann.book_course([4, 5, 6]).status() == 429
+    expect column(admin().get("/bookings"), "slot_id") == "1 2 3"
+    expect writes_left(ann, "/courses") == 1
+    expect ann.preview([4, 5]).status() == 200
+    expect ann.cancel_course(1).status() == 200
+  })
+}
