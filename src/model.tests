@@ -2,7 +2,9 @@
 // each. The model is written from the spec and README.md, and calls none of the server's code.
 import keys
 import server/scenarios
-import ./school { Person, admin, column, march, post_slot, skip_to, student, tutor, with_server }
+import ./school {
+  Person, admin, column, march, post_slot, post_term, skip_to, student, tutor, with_server,
+}
 
 with scenarios, Keys, keys.KeyChecks = school.fake_keys()
 
@@ -19,6 +21,8 @@ type HalfHours = Int where 0 <= it <= 2
 // Times come in clusters, so that lessons often touch or partly overlap, or span an expiration.
 data Ahead { half_days: HalfDays, half_hours: HalfHours }
 
+type Lessons = List<Ahead> where it.size <= 4
+
 type Step =
   | buy(student: Index, life: Ahead)
   | book_earlier_offer(student: Index, slot: u8)
@@ -26,6 +30,9 @@ type Step =
   | withdraw(tutor: Index, slot: u8)
   | student_cancels(lesson: u8)
   | tutor_cancels(lesson: u8)
+  | offer_term(tutor: Index, first: Ahead, skips_first: Bool)
+  | book_course(student: Index, lessons: Lessons, earlier_slot: u8?)
+  | cancel_course(course: u8, by_tutor: Bool, from: Ahead?, until: Ahead?)
   | wait_half_an_hour
   | wait_half_a_day
   | wait_two_weeks
@@ -36,7 +43,15 @@ fn Span.overlaps(self, other: Span) -> Bool { max(@starts, other.starts) < min(@
 
 data ModelCredit { pack: Int, student: Index, expires: Int, used_as: Text? = none }
 data ModelSlot { id: Int, tutor: Index, span: Span }
-data ModelLesson { id: Int, student: Index, slot: ModelSlot, credit: Int, status: Text = "booked" }
+
+data ModelLesson {
+  id: Int,
+  student: Index,
+  slot: ModelSlot,
+  credit: Int,
+  course: Int? = none,
+  status: Text = "booked",
+}
 
 data Model {
   students: List<Person>,
@@ -46,6 +61,7 @@ data Model {
   slots: List<ModelSlot> = [],
   withdrawn: List<ModelSlot> = [],
   lessons: List<ModelLesson> = [],
+  courses: List<Int> = [],
 }
 
 fn Model.time(self, ahead: Ahead) -> Int { @now + ahead.half_days * day / 2 + ahead.half_hours }
@@ -62,14 +78,18 @@ fn Model.buy(edit self, who: Index, expires: Int) {
   for _ in 0..2 { @credits.push(ModelCredit { pack, student: who, expires }) }
 }
 
+fn Model.in_the_way(self, who: Index, span: Span) -> ModelSlot? {
+  @slots.first_where(
+    slot => slot.tutor == who and slot.span.overlaps(span) and not @withdrawn.has(slot)
+  )
+}
+
 // Returns the new slot, or the one that was in its way.
 fn Model.offer(edit self, who: Index, span: Span) -> ModelSlot {
   reply = post_slot(@tutors[who].client, moment(span.starts), 30 * (span.ends - span.starts))
-  for slot in @slots {
-    if slot.tutor == who and slot.span.overlaps(span) and not @withdrawn.has(slot) {
-      expect reply.text_at("code") == "tutor_busy"
-      return slot
-    }
+  if @in_the_way(who, span) is some(other) {
+    expect reply.text_at("code") == "tutor_busy"
+    return other
   }
 
   slot = ModelSlot { id: reply.int_at("id"), tutor: who, span }
@@ -89,8 +109,10 @@ fn Model.withdraw(edit self, who: Index, slot: ModelSlot) {
   }
 }
 
-fn Model.book(edit self, who: Index, slot: ModelSlot) {
-  reply = @students[who].book(slot.id)
+// A credit is given by its place in the model's list.
+type Outcome = paid(Int) | refused(Text)
+
+fn Model.outcome(self, who: Index, slot: ModelSlot) -> Outcome {
   var best: Int? = none
   for i, credit in @credits {
     if credit.student != who or credit.used_as is not none or credit.expires <= slot.span.starts {
@@ -102,31 +124,44 @@ fn Model.book(edit self, who: Index, slot: ModelSlot) {
   }
 
   at_that_time = @booked().filter(lesson => lesson.slot.span.overlaps(slot.span))
+  if slot.span.starts <= @now { return :refused("started") }
+  if at_that_time.any(lesson => lesson.slot == slot) { return :refused("slot_taken") }
+  if at_that_time.any(lesson => lesson.student == who) { return :refused("student_busy") }
+  :paid(best else return :refused("no_credit"))
+}
+
+fn Model.add(edit self, lesson: ModelLesson) {
+  @credits[lesson.credit].used_as = "spent"
+  @lessons.push(lesson)
+}
+
+fn Model.book(edit self, who: Index, slot: ModelSlot) {
+  reply = @students[who].book(slot.id)
   if @withdrawn.has(slot) {
     expect reply.status() == 404
-  } else if slot.span.starts <= @now {
-    expect reply.text_at("code") == "started"
-  } else if at_that_time.any(lesson => lesson.slot == slot) {
-    expect reply.text_at("code") == "slot_taken"
-  } else if at_that_time.any(lesson => lesson.student == who) {
-    expect reply.text_at("code") == "student_busy"
-  } else if best is some(credit) {
-    @credits[credit].used_as = "spent"
-    @lessons.push(ModelLesson { id: reply.int_at("id"), student: who, slot, credit })
-  } else {
-    expect reply.text_at("code") == "no_credit"
+    return
   }
+
+  match @outcome(who, slot) {
+    :paid(credit) => @add(ModelLesson { id: reply.int_at("id"), student: who, slot, credit })
+    :refused(code) => { expect reply.text_at("code") == code }
+  }
+}
+
+fn Model.side(self, lesson: ModelLesson, by_tutor: Bool) -> Person {
+  if by_tutor { @tutors[lesson.slot.tutor] } else { @students[lesson.student] }
 }
 
 fn Model.cancel(edit self, choice: u8, by_tutor: Bool) {
   if @lessons.is_empty() { return }
   at = position(choice, @lessons.size)
+  reply = @side(@lessons[at], by_tutor).cancel(@lessons[at].id)
+  expect reply.status() == if @try_cancel(at, by_tutor) { 200 } else { 409 }
+}
+
+fn Model.try_cancel(edit self, at: Int, by_tutor: Bool) -> Bool {
   lesson = @lessons[at]
-  canceler = if by_tutor { @tutors[lesson.slot.tutor] } else { @students[lesson.student] }
-  reply = canceler.cancel(lesson.id)
-  is_allowed = lesson.status == "booked" and lesson.slot.span.starts > @now
-  expect reply.status() == if is_allowed { 200 } else { 409 }
-  if not is_allowed { return }
+  if lesson.status != "booked" or lesson.slot.span.starts <= @now { return false }
 
   is_late = not by_tutor and lesson.slot.span.starts - @now <= day
   @lessons[at].status = if is_late { "canceled_late" } else { "canceled_with_notice" }
@@ -135,6 +170,94 @@ fn Model.cancel(edit self, choice: u8, by_tutor: Bool) {
     @lessons[at].status = "canceled_by_tutor"
     @credits[lesson.credit].expires += 14 * day
     @withdrawn.push(lesson.slot)
+  }
+
+  true
+}
+
+fn date(half_hours: Int) -> Text { "{moment(half_hours)}"[..10] }
+
+// Offers three weeks in UTC. slots.tests has the zones whose clocks change.
+fn Model.offer_term(edit self, who: Index, first: Int, skips_first: Bool) {
+  skip: List<Text> = if skips_first { [date(first)] } else { [] }
+  reply = post_term(@tutors[who].client, "{moment(first)}"[..16], 3, skip, zone: "UTC")
+  weeks = [first, first + 7 * day, first + 14 * day]
+  spans = weeks[skip.size..].map(starts => Span { starts, ends: starts + 2 })
+  if spans.first_where(span => @in_the_way(who, span) is not none) is some(busy) {
+    expect reply.text_at("code") == "tutor_busy" and reply.contains(date(busy.starts))
+    return
+  }
+
+  for i, span in spans {
+    @slots.push(ModelSlot { id: reply.int_at("slots.{i}.id"), tutor: who, span })
+  }
+}
+
+// Previews the course and books it. If it's refused, this books the lessons that had no problem.
+fn Model.book_course(edit self, who: Index, chosen: [ModelSlot]) {
+  ids = chosen.map(slot => slot.id)
+  (preview, reply) = (@students[who].preview(ids), @students[who].book_course(ids))
+  is_bad_list = ids.is_empty() or Set.of(ids).size < ids.size
+  is_missing = not is_bad_list and chosen.any(slot => @withdrawn.has(slot))
+  if is_bad_list or is_missing or chosen.any(slot => slot.tutor != chosen[0].tutor) {
+    expect reply.status() == if is_missing { 404 } else { 400 }
+    expect reply.contains("mixed_tutors") == not (is_bad_list or is_missing)
+    expect (preview.status(), preview.body) == (reply.status(), reply.body)
+    return
+  }
+
+  // The lessons are booked singly, in a copy of the model.
+  var trial = copy self, problems = List<Text>()
+  for i, slot in chosen.sorted_by(slot => slot.span.starts) {
+    expect preview.int_at("lessons.{i}.slot_id") == slot.id
+    match trial.outcome(who, slot) {
+      :paid(credit) => {
+        expect preview.int_at("lessons.{i}.credit_id") == credit + 1
+        trial.add(ModelLesson { id: 0, student: who, slot, credit })
+      }
+      :refused(code) => {
+        expect preview.text_at("lessons.{i}.problem") == code
+        problems.push(code)
+      }
+    }
+  }
+
+  bookable = trial.lessons[@lessons.size..]
+  var course = reply
+  if problems.first() is some(earliest) {
+    expect course.text_at("code") == earliest
+    if bookable.is_empty() { return }
+    course = @students[who].book_course(bookable.map(lesson => lesson.slot.id))
+  }
+
+  @courses.push(course.int_at("id"))
+  for i, lesson in bookable {
+    expect course.int_at("bookings.{i}.credit_id") == lesson.credit + 1
+    @add(ModelLesson {
+      ..lesson,
+      id: course.int_at("bookings.{i}.id"),
+      course: course.int_at("id"),
+    })
+  }
+}
+
+fn Model.cancel_course(edit self, choice: u8, by_tutor: Bool, from: Int?, until: Int?) {
+  if @courses.is_empty() { return }
+  id = @courses[position(choice, @courses.size)]
+  first = @lessons.first_where(lesson => lesson.course == id) else panic("a course has lessons")
+  reply = @side(first, by_tutor).cancel_course(id, from.map(moment), until.map(moment))
+  var count = 0
+  for at in 0..@lessons.size {
+    starts = @lessons[at].slot.span.starts
+    is_asked = @lessons[at].course == id and (from else starts) <= starts < (until else starts + 1)
+    if is_asked and @try_cancel(at, by_tutor) { count += 1 }
+  }
+
+  if count == 0 {
+    expect reply.text_at("code") == "nothing_to_cancel"
+  } else {
+    own = @lessons.filter(lesson => lesson.course == id)
+    expect column(reply, "status", "bookings") == own.map(lesson => lesson.status).join(" ")
   }
 }
 
@@ -174,6 +297,9 @@ fn Model.compare_lessons(self, viewer: Person) {
   reply = viewer.client.get("/bookings")
   expect column(reply, "id") == own.map(lesson => "{lesson.id}").join(" ")
   expect column(reply, "status") == own.map(lesson => lesson.status).join(" ")
+  for i, lesson in own {
+    expect reply.json_at("items.{i}.course_id") == (lesson.course.map(id => "{id}") else "null")
+  }
 }
 
 fn Model.compare_report(self) {
@@ -219,6 +345,21 @@ fn Model.play(edit self, round: Round) {
     :withdraw(who, choice) => @withdraw(who, @slots[position(choice, @slots.size)])
     :student_cancels(choice) => @cancel(choice, by_tutor: false)
     :tutor_cancels(choice) => @cancel(choice, by_tutor: true)
+    :offer_term(who, first, skips_first) => @offer_term(who, @time(first), skips_first)
+    :book_course(who, lessons, earlier) => {
+      var chosen = List<ModelSlot>()
+      for ahead in lessons {
+        chosen.push_unique(@offer(round.tutor, Span {
+          starts: @time(ahead),
+          ends: @time(ahead) + 1,
+        }))
+      }
+
+      if earlier is some(choice) { chosen.push(@slots[position(choice, @slots.size)]) }
+      @book_course(who, chosen)
+    }
+    :cancel_course(choice, by_tutor, from, until) =>
+      @cancel_course(choice, by_tutor, from.map(at => @time(at)), until.map(at => @time(at)))
     :wait_half_an_hour => @wait(1)
     :wait_half_a_day => @wait(day / 2)
     :wait_two_weeks => @wait(14 * day)
@@ -231,8 +372,7 @@ fn Model.play(edit self, round: Round) {
   @compare_lessons(@tutors[round.tutor])
 }
 
-test "the server agrees with a plain model of the school" (rounds: Rounds) {
-  set_time_limit(5m)
+fn play_all(rounds: [Round]) {
   with_server(() => {
     var model = Model {
       students: [student("Ann"), student("Bo")],
@@ -242,4 +382,29 @@ test "the server agrees with a plain model of the school" (rounds: Rounds) {
     for (who, half_days) in [(0, 7), (0, 4), (1, 5)] { model.buy(who, half_days * day / 2) }
     for round in rounds { model.play(round) }
   })
+}
+
+test "the server agrees with a plain model of the school" (rounds: Rounds) {
+  set_time_limit(5m)
+  play_all(rounds)
+}
+
+// Random steps seldom cancel a course that has just been booked, so these always try to.
+data CourseRounds { base: Round, lessons: Lessons, by_tutor: Bool, from: Ahead?, until: Ahead? }
+type Courses = List<CourseRounds> where it.size <= 3
+
+test "it agrees about courses that are booked and then canceled" (courses: Courses) {
+  set_time_limit(5m)
+  var rounds = List<Round>()
+  for course in courses {
+    base = course.base
+    rounds.push(Round { ..base, then: :book_course(base.student, course.lessons, none) })
+    rounds.push(base)
+    rounds.push(Round {
+      ..base,
+      then: :cancel_course(0, course.by_tutor, course.from, course.until),
+    })
+  }
+
+  play_all(rounds)
 }
