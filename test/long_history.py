@@ -4,7 +4,7 @@ import os
 import subprocess
 import time
 
-from school import ADMIN, call, enroll, issue, offer, running
+from school import ADMIN, call, enroll, issue, offer, running, term
 
 # Far more than any of these requests needs, even on a busy machine.
 SLOWEST = 5
@@ -63,7 +63,8 @@ def read_everything(token, student, tutor):
         "/accounts": ["", "role=student", "role=tutor"],
         "/packs": ["", f"student_id={student}"],
         "/slots": ["", f"tutor_id={tutor}"],
-        "/bookings": ["", f"student_id={student}", f"tutor_id={tutor}", f"student_id={student}&tutor_id=0"],
+        "/bookings": ["", f"student_id={student}", f"tutor_id={tutor}", f"student_id={student}&tutor_id=0",
+                      "course_id=1"],
     }
     if token == ADMIN:
         lists["/reports/expiring-credits"] = ["", "within_days=36525"]
@@ -86,6 +87,19 @@ def book_and_cancel(student, tutor):
     assert quickly(tutor, "DELETE", f"/slots/{offer(tutor, 74)}") == {}
 
 
+def book_and_cancel_a_year(student, tutor):
+    offered = quickly(tutor, "POST", "/slots/weekly", term(80, 52))["slots"]
+    year = {"slot_ids": [slot["id"] for slot in offered]}
+    for canceler in [student, tutor]:
+        assert len(quickly(student, "POST", "/courses/preview", year)["lessons"]) == 52
+        path = f"/courses/{quickly(student, 'POST', '/courses', year)['id']}"
+        canceled = quickly(canceler, "POST", f"{path}/cancel", {})
+        assert all("canceled_at" in booking for booking in canceled["bookings"])
+        for token in [ADMIN, student, tutor]:
+            assert quickly(token, "GET", path) == canceled
+            assert quickly(token, "GET", f"/bookings?course_id={canceled['id']}")["items"] == canceled["bookings"]
+
+
 with running(copies=1):
     (ann_id, ann), (tom_id, tom) = enroll("Ann", "student"), enroll("Tom", "tutor")
     (_, bo), (_, una) = enroll("Bo", "student"), enroll("Una", "tutor")
@@ -93,4 +107,6 @@ with running(copies=1):
     for token in [ADMIN, ann, bo, una, tom]:
         read_everything(token, ann_id, tom_id)
     book_and_cancel(ann, tom)
+    issue(ann_id, 52, 400)
+    book_and_cancel_a_year(ann, tom)
     assert [account["name"] for account in quickly(tom, "GET", "/accounts")["items"]] == ["Ann", "Tom", "Una"]

@@ -75,3 +75,13 @@ def issue(student, size, days):
 def offer(tutor, hours, minutes=60):
     starts_at = (NOW + timedelta(hours=hours)).isoformat()
     return call(tutor, "POST", "/slots", {"starts_at": starts_at, "minutes": minutes})["id"]
+
+
+def term(hours, weeks):
+    """The body of a weekly offer, whose first slot is that many hours away."""
+    first = (NOW + timedelta(hours=hours)).strftime("%Y-%m-%dT%H:%M")
+    return {"first": first, "zone": "UTC", "minutes": 60, "weeks": weeks}
+
+
+def offer_term(tutor, hours, weeks):
+    return [slot["id"] for slot in call(tutor, "POST", "/slots/weekly", term(hours, weeks))["slots"]]

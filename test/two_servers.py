@@ -6,7 +6,7 @@ from collections import Counter
 from concurrent.futures import ThreadPoolExecutor
 from datetime import timedelta
 
-from school import ADMIN, NOW, call, enroll, issue, offer, running, send
+from school import ADMIN, NOW, call, enroll, issue, offer, offer_term, running, send, term
 
 
 def credits_in(pack):
@@ -105,6 +105,59 @@ def race_a_booking_against_a_returned_credit():
             assert credits_in(pack)[0]["state"] == ("spent" if pack == second["pack_id"] else "available")
 
 
+def race_overlapping_terms():
+    yan_id, yan = enroll("Yan", "tutor")
+    week = 24 * 7
+    replies = post_at_once([(yan, "/slots/weekly", term(48 + week * 5 * i, 52)) for i in range(8)])
+    assert Counter(reply.get("code") for reply in replies) == {None: 1, "tutor_busy": 7}, replies
+    [offered] = [reply["slots"] for reply in replies if "slots" in reply]
+    assert len(offered) == 52 and call(yan, "GET", f"/slots?tutor_id={yan_id}")["items"] == offered
+
+
+def race_courses(share_a_slot):
+    """Twelve students each book a year at once. Unless they share a slot, none is in another's way."""
+    _, zoe = enroll("Zoe", "tutor")
+    students = [enroll(f"Student {i}", "student") for i in range(12)]
+    packs = [issue(student, 52, 400) for student, _ in students]
+    years = [offer_term(zoe, 48 + i, 52) for i in range(12)]
+    if share_a_slot:
+        years = [year[:-1] + years[0][-1:] for year in years]
+    replies = post_at_once([(token, "/courses", {"slot_ids": year}) for (_, token), year in zip(students, years)])
+    expected = {None: 1, "slot_taken": 11} if share_a_slot else {None: 12}
+    assert Counter(reply.get("code") for reply in replies) == expected, replies
+    for (_, token), pack, reply in zip(students, packs, replies):
+        assert call(token, "GET", "/bookings")["items"] == reply.get("bookings", [])
+        states = Counter(credit["state"] for credit in credits_in(pack))
+        assert states == {"available" if "code" in reply else "spent": 52}, states
+
+
+def race_a_course_against_a_withdrawal_and_a_cancellation():
+    _, abe = enroll("Abe", "tutor")
+    for turn in range(27):
+        flo_id, flo = enroll(f"Flo {turn}", "student")
+        pack, slots = issue(flo_id, 3, 40), offer_term(abe, 48 + turn, 3)
+        (booked, course), (withdrawn, _) = send_pair(
+            turn, (flo, "POST", "/courses", {"slot_ids": slots}), (abe, "DELETE", f"/slots/{slots[-1]}", None)
+        )
+        assert (booked, withdrawn) in [(201, 409), (404, 204)], (booked, withdrawn)
+        if booked == 404:
+            assert call(flo, "GET", "/bookings")["items"] == []
+            course = call(flo, "POST", "/courses", {"slot_ids": slots[:-1]})
+
+        # Whoever is first for the last lesson, the tutor cancels all of the others.
+        (whole, reply), (alone, _) = send_pair(
+            turn,
+            (abe, "POST", f"/courses/{course['id']}/cancel", {}),
+            (flo, "POST", f"/bookings/{course['bookings'][-1]['id']}/cancel", None),
+        )
+        assert (whole, alone) in [(200, 200), (200, 409)], (whole, alone)
+        by_tutor = len(course["bookings"]) - (alone == 200)
+        assert outcomes(reply["bookings"])["canceled_by_tutor"] == by_tutor
+        assert call(flo, "GET", f"/courses/{course['id']}") == reply
+        days = [(NOW + timedelta(days=54 if i < by_tutor else 40)).date().isoformat() for i in range(3)]
+        assert [credit["expires_at"][:10] for credit in credits_in(pack)] == days
+
+
 def largest_requests():
     (cy_id, cy), (_, vi) = enroll("\U0001f393" * 100, "student"), enroll("Vi", "tutor")
     packs = [issue(cy_id, 1000, 36_524 - i) for i in range(100)]
@@ -112,8 +165,21 @@ def largest_requests():
     booking = call(cy, "POST", "/bookings", {"slot_id": offer(vi, 24 * 730, minutes=480)})
     assert booking["pack_id"] == packs[-1]
     assert sum(pack["available"] for pack in call(cy, "GET", "/packs")["items"]) == 99_999
-    last = call(ADMIN, "GET", "/reports/expiring-credits?within_days=36525")["items"][-1]
+    report = "/reports/expiring-credits?within_days=36525"
+    page = call(ADMIN, "GET", report)
+    while "next" in page:
+        page = call(ADMIN, "GET", f"{report}&after={page['next']}")
+    last = page["items"][-1]
     assert (last["expiring_credits"], last["last_tutor_name"]) == (99_999, "Vi"), last
+
+    year = {"slot_ids": offer_term(vi, 48, 52)}
+    preview = call(cy, "POST", "/courses/preview", year)["lessons"]
+    course = call(cy, "POST", "/courses", year)
+    soonest = [credit["id"] for credit in credits_in(packs[-1])[1:53]]
+    assert [lesson["credit_id"] for lesson in preview] == soonest
+    assert [lesson["credit_id"] for lesson in course["bookings"]] == soonest
+    canceled = call(vi, "POST", f"/courses/{course['id']}/cancel", {})
+    assert outcomes(canceled["bookings"]) == {"canceled_by_tutor": 52}
 
 
 with running(copies=2):
@@ -122,4 +188,8 @@ with running(copies=2):
     race_for_an_hour()
     race_a_booking_against_a_withdrawal()
     race_a_booking_against_a_returned_credit()
+    race_overlapping_terms()
+    race_courses(share_a_slot=True)
+    race_courses(share_a_slot=False)
+    race_a_course_against_a_withdrawal_and_a_cancellation()
     largest_requests()
