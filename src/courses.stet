@@ -34,10 +34,54 @@ NewCourse is quota.Batch {
 }
 
 fn book(student: Student, edit tx: Tx, new: NewCourse) -> Created<CourseDetails> {
+  // Nothing is saved unless the plan pays for every lesson.
+  claim before save_course(_, _, _) {
+    last plan returned planned and planned.all(verdict => verdict is :paid_with(_))
+  }
+
+  // Each booking is the caller's, and is the next of the slots, with the plan's credit for it.
+  claim before bookings.save_booking(_, payer, slot, credit, booked_at, course_id) {
+    at = bookings.save_booking.calls.size
+    payer.id == student.id
+      and last find_slots(ids: new.slot_ids) returned lessons
+      and last plan(_, student, lessons, booked_at) returned planned
+      and last save_course returned course
+      and course_id == course.id
+      and lessons.get(at) == slot
+      and planned.get(at) == :paid_with(credit)
+  }
+
+  // The plan goes by the time of the request.
+  claim if succeeds { last Clock.now returned now and plan(now: now) returned _ }
+
+  // It only succeeds once every lesson is saved.
+  claim if succeeds {
+    bookings.save_booking.calls.size == new.slot_ids.size
+      and result.value.bookings.size == new.slot_ids.size
+      and bookings.save_booking never failed
+  }
+
+  // Apart from its list or a failed statement, it's only refused for its earliest problem.
+  claim succeeds
+    or find_slots failed
+    or plan failed
+    or save_course failed
+    or bookings.save_booking failed
+    or bookings.refusal called
+
+  claim before bookings.refusal(problem) {
+    last plan returned planned and any i in 0..planned.size {
+      planned[i] == :refused(problem) and every j in 0..i { planned[j] is :paid_with(_) }
+    }
+  }
+
   now = Clock.now()
   lessons = find_slots(edit tx, student, new.slot_ids)
+  verdicts = plan(edit tx, student, lessons, now)
   var credits = List<rules.Credit>()
-  for verdict in plan(edit tx, student, lessons, now) {
+  for at, verdict in verdicts {
+    invariant credits.size == at and every i in 0..at { verdicts[i] == :paid_with(credits[i]) }
+
     match verdict {
       :paid_with(credit) => credits.push(credit)
       :refused(problem) => fail bookings.refusal(problem)
@@ -66,9 +110,27 @@ Previewed is Json { writes_null = true }
 data Preview is Json { lessons: List<Previewed> }
 
 fn preview(caller: Previewer, edit tx: Tx, new: NewCourse) -> Preview {
+  // It shows the plan that `book` would follow.
+  claim if succeeds {
+    last find_slots(ids: new.slot_ids) returned lessons
+      and last Clock.now returned now
+      and last plan(_, caller.student, lessons, now) returned verdicts
+      and result.lessons.size == lessons.size
+      and every i in 0..lessons.size { shows(result.lessons[i], lessons[i], verdicts[i]) }
+  }
+
   lessons = find_slots(edit tx, caller.student, new.slot_ids)
   verdicts = plan(edit tx, caller.student, lessons, Clock.now())
   Preview { lessons: List.filled_by(lessons.size, i => previewed(lessons[i], verdicts[i])) }
+}
+
+spec fn shows(lesson: Previewed, slot: Slot, verdict: rules.Verdict) -> Bool {
+  lesson.slot_id == slot.id and lesson.starts_at == slot.starts_at and match verdict {
+    :paid_with(credit) =>
+      lesson.pack_id == credit.pack_id and lesson.credit_id == credit.id and lesson.problem is none
+    :refused(problem) =>
+      lesson.pack_id is none and lesson.credit_id is none and lesson.problem == problem
+  }
 }
 
 fn previewed(slot: Slot, verdict: rules.Verdict) -> Previewed {
@@ -95,6 +157,19 @@ fn find_slots(edit tx: Tx, student: Student, ids: SlotIds) -> List<Slot> {
 
 // One tutor's slots never overlap, so a course's lessons can only compete for credits.
 fn plan(edit tx: Tx, student: Student, lessons: [Slot], now: Moment) -> List<rules.Verdict> {
+  // The plan is made from the student's own credits, and from what's in each lesson's way.
+  claim before rules.plan(unused, wanted) {
+    last packs.credits_to_choose_from(_, student, now, lessons.size) returned unused
+      and wanted.size == lessons.size
+      and every i in 0..lessons.size {
+        (slot, lesson) = (lessons[i], wanted[i])
+        lesson.starts_at == slot.starts_at
+          and bookings.obstacle(_, student, slot, now) returned lesson.obstacle
+      }
+  }
+
+  claim if succeeds { rules.plan returned result }
+
   var wanted = List<rules.Wanted>()
   for slot in lessons {
     obstacle = bookings.obstacle(edit tx, student, slot, now)
@@ -128,20 +203,72 @@ fn Span.cancels(self, booking: Booking, now: Moment) -> Bool {
 }
 
 fn cancel(party: Party, edit tx: Tx, id: Int, span: Span) -> CourseDetails {
+  // Only the lessons that were asked for are canceled, all by the caller and at one instant.
+  claim Clock.now.calls.size <= 1
+  claim before bookings.cancel_at(_, by, booking_id, at) {
+    by == party
+      and last Clock.now returned at
+      and last show_course(id: id) returned course
+      and any lesson in course.bookings {
+        lesson.id == booking_id and is_asked_for(lesson, span, at)
+      }
+  }
+
+  // None of them is left out, and the reply has the others as they were.
+  claim if succeeds {
+    last Clock.now returned now
+      and last show_course(id: id) returned course
+      and result.bookings.size == course.bookings.size
+      and every i in 0..course.bookings.size {
+        is_settled(course.bookings[i], result.bookings[i], span, now)
+      }
+  }
+
+  // It's only refused if the course isn't found, there's no such lesson, or canceling one fails.
+  claim succeeds
+    or show_course(id: id) failed
+    or bookings.cancel_at failed
+    or (last Clock.now returned now
+      and last show_course(id: id) returned course
+      and not course.bookings.any(lesson => is_asked_for(lesson, span, now)))
+
   now = Clock.now()
-  var course = show_course(party.as_user(), edit tx, id)
-  if not course.bookings.any(booking => span.cancels(booking, now)) {
+  found = show_course(party.as_user(), edit tx, id)
+  if not found.bookings.any(booking => span.cancels(booking, now)) {
     fail error.conflict(
       "None of that course's lessons can be canceled then.",
       code: "nothing_to_cancel",
     )
   }
 
-  for edit booking in course.bookings {
-    if span.cancels(booking, now) {
-      booking = bookings.cancel_at(edit tx, party, booking.id, now)
-    }
+  var lessons = List<Booking>()
+  for at, booking in found.bookings {
+    invariant lessons.size == at
+      and every i in 0..at { is_settled(found.bookings[i], lessons[i], span, now) }
+
+    lessons.push(
+      if span.cancels(booking, now) {
+        bookings.cancel_at(edit tx, party, booking.id, now)
+      } else {
+        booking
+      }
+    )
   }
 
-  course
+  CourseDetails { ..found, bookings: lessons }
+}
+
+spec fn is_asked_for(lesson: Booking, span: Span, now: Moment) -> Bool {
+  lesson.status == :booked
+    and now < lesson.starts_at
+    and (span.from else lesson.starts_at) <= lesson.starts_at
+    and (span.until is none or span.until is some(until) and lesson.starts_at < until)
+}
+
+spec fn is_settled(lesson: Booking, shown: Booking, span: Span, now: Moment) -> Bool {
+  if is_asked_for(lesson, span, now) {
+    bookings.cancel_at(id: lesson.id) returned shown
+  } else {
+    shown == lesson
+  }
 }

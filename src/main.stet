@@ -41,6 +41,10 @@ claim before bookings.save_booking(_, student, _, _, _, _) inside db.change {
   access.still_signed_in returned :student(student.id)
 }
 
+claim before courses.save_course(_, student, _) inside db.change {
+  access.still_signed_in returned :student(student.id)
+}
+
 claim before bookings.save_cancellation(_, party, _, _, _, _) inside db.change {
   any access.still_signed_in(_, _) returned who {
     who == if party.side == :student { Who.student(party.id) } else { Who.tutor(party.id) }

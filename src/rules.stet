@@ -28,6 +28,35 @@ pub data Wanted { starts_at: Moment, obstacle: Problem? }
 
 pub type Verdict = paid_with(Credit) | refused(Problem)
 
+// Whether the credit hasn't paid for any of the earlier lessons.
+spec fn is_left(credit: Credit, earlier: [Verdict]) -> Bool {
+  every verdict in earlier {
+    if verdict is :paid_with(spent) { spent.id != credit.id }
+  }
+}
+
+// Whether this is what booking the lesson singly would come to, after the earlier ones.
+spec fn is_as_if_single(
+  verdict: Verdict,
+  lesson: Wanted,
+  unused: [Credit],
+  earlier: [Verdict],
+) -> Bool {
+  match verdict {
+    :paid_with(chosen) => lesson.obstacle is none
+      and unused.has(chosen)
+      and is_left(chosen, earlier)
+      and lesson.starts_at < chosen.expires_at
+      and every other in unused {
+        not (is_left(other, earlier) and lesson.starts_at < other.expires_at < chosen.expires_at)
+      }
+    :refused(problem) => lesson.obstacle == some(problem)
+      or (lesson.obstacle is none and problem == :no_credit and every credit in unused {
+        if is_left(credit, earlier) { credit.expires_at <= lesson.starts_at }
+      })
+  }
+}
+
 fn verdict_for(unused: [Credit], lesson: Wanted) -> Verdict {
   if lesson.obstacle is some(problem) { return :refused(problem) }
   :paid_with(credit_for(unused, lesson.starts_at) else return :refused(:no_credit))
@@ -35,8 +64,25 @@ fn verdict_for(unused: [Credit], lesson: Wanted) -> Verdict {
 
 // Says what would come of booking these lessons one after another, going on after any refusal.
 pub fn plan(unused: [Credit], lessons: [Wanted]) -> List<Verdict> {
+  claim result.size == lessons.size
+  claim every i in 0..lessons.size { is_as_if_single(result[i], lessons[i], unused, result[..i]) }
+
+  // No credit pays for two lessons.
+  claim every i in 0..result.size, j in 0..i {
+    if result[i] is :paid_with(one) and result[j] is :paid_with(other) { one.id != other.id }
+  }
+
   var left = copy unused, verdicts = List<Verdict>()
-  for lesson in lessons {
+  for at, lesson in lessons {
+    invariant verdicts.size == at
+    invariant every credit: Credit {
+      left.has(credit) == (unused.has(credit) and is_left(credit, verdicts))
+    }
+
+    invariant every i in 0..at {
+      is_as_if_single(verdicts[i], lessons[i], unused, verdicts[..i])
+    }
+
     verdict = verdict_for(left, lesson)
     if verdict is :paid_with(spent) { left.retain(credit => credit.id != spent.id) }
     verdicts.push(verdict)

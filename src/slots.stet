@@ -63,6 +63,14 @@ data Term is Json { slots: List<Slot> }
 
 // A refusal rolls back the earlier weeks' slots.
 fn offer_term(tutor: Tutor, edit tx: Tx, new: NewTerm) -> Created<Term> {
+  // It only succeeds if it has offered one slot for each of the weeks that aren't skipped.
+  claim if succeeds {
+    last terms.dates(new.first.date, new.weeks) returned some(term)
+      and offer.calls.size == term.count(date => not (new.skip else []).has(date))
+      and offer.calls.size == result.value.slots.size
+      and offer never failed
+  }
+
   now = Clock.now()
   place = tzdata.load(new.zone)
     else fail error.bad_request("There's no such time zone.", code: "bad_zone")

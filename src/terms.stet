@@ -18,6 +18,10 @@ pub First is Shown, FromText {
 
 // Returns none if the term would run past the year 9999.
 pub fn dates(first: Date, weeks: Weeks) -> List<Date>? {
+  claim if result is some(term) {
+    term.size == weeks and every week in 0..weeks { first.plus_days(7 * week) == term[week] }
+  }
+
   var found = List<Date>()
   for week in 0..weeks { found.push(try first.plus_days(7 * week)) }
   found
