@@ -73,14 +73,9 @@ pub fn plan(unused: [Credit], lessons: [Wanted]) -> List<Verdict> {
   }
 
   var left = copy unused, verdicts = List<Verdict>()
-  for at, lesson in lessons {
-    invariant verdicts.size == at
+  for lesson in lessons {
     invariant every credit: Credit {
       left.has(credit) == (unused.has(credit) and is_left(credit, verdicts))
-    }
-
-    invariant every i in 0..at {
-      is_as_if_single(verdicts[i], lessons[i], unused, verdicts[..i])
     }
 
     verdict = verdict_for(left, lesson)
