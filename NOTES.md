@@ -34,4 +34,4 @@
 - A tutor sees the names of the students who have ever booked them, and is shown nothing of their packs but the ids on a booking. A student sees no other student. Someone else's pack, booking or course gets 404.
 - The administrator has no account, and can't book or cancel. Accounts and packs can't be edited or deleted. Tokens don't expire, so to lock someone out, replace theirs. A write that's still being sent is then refused, though one that's already being saved may finish.
 - A name has 1 to 100 characters. A pack has 1 to 1,000 credits, and expires in the next 100 years. A slot lasts 5 to 480 minutes, and starts in the next two years. The report looks 1 to 36,525 days ahead.
-- A student or a tutor may make 5,000 writes in 24 hours, and then gets 429. Each slot or booking that's saved counts as one, and so does a withdrawal, a refused request or a retry that's sent the first reply. Previews and cancellations don't count, and never get 429. Each copy of the server counts for itself, and forgets when it restarts.
+- A student or a tutor may make 5,000 writes in 24 hours, and then gets 429. Each slot or booking that's saved counts as one, and so does a withdrawal, a refused request or a retry that's sent the first reply. Previews and cancellations don't count, and never get 429. An account's counted writes wait for a term or a course of its own that's being saved, and get 503 after 20 seconds. Each copy of the server counts for itself, and forgets when it restarts.

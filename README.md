@@ -6,6 +6,7 @@ An HTTP service on Postgres, where students book tutors with lesson credits that
 - Tutors offer slots. Booking one takes the student's soonest-expiring credit that's still valid when the lesson starts.
 - A student who cancels **at least 24 hours** ahead gets the credit back, in its own pack and with its expiration unchanged. Any later, it's forfeited. Either way the slot reopens.
 - If the tutor cancels, the credit comes back with **14 days** added to its expiration, and the slot is withdrawn. The rest of the pack isn't extended.
+- A tutor can offer a **term** of weekly slots, and a student can preview and book several slots as a **course**. Each is saved whole or not at all, and a course's lessons follow the same rules as single ones.
 
 ## Running it
 
@@ -44,23 +45,30 @@ If it's called by a domain name, list that in `HOSTS`. Then, with curl, jq and G
 | `GET /packs?student_id=` | its student, admin | Lists packs, with how many credits are `available` |
 | `GET /packs/:id` | its student, admin | Shows each credit's expiration and state: `available`, `spent`, `forfeited` or `expired` |
 | `POST /slots` | tutor | Offers `{starts_at, minutes}` |
+| `POST /slots/weekly` | tutor | Offers a term, `{first, zone, minutes, weeks, skip}`, and replies with `{slots}` |
 | `GET /slots?tutor_id=&from=` | all | Lists open slots, soonest first |
 | `DELETE /slots/:id` | its tutor | Withdraws a slot that isn't booked |
 | `POST /bookings` | student | Books `{slot_id}` |
-| `GET /bookings?student_id=&tutor_id=&from=`, `GET /bookings/:id` | either side, admin | Shows bookings, with their status: `booked`, `canceled_with_notice`, `canceled_late` or `canceled_by_tutor` |
+| `GET /bookings?student_id=&tutor_id=&course_id=&from=`, `GET /bookings/:id` | either side, admin | Shows bookings, with their `course_id`, which is null for a single one, and their status: `booked`, `canceled_with_notice`, `canceled_late` or `canceled_by_tutor` |
 | `POST /bookings/:id/cancel` | either side | Cancels a lesson that hasn't started |
+| `POST /courses` | student | Books `{slot_ids}`, which are 1 to 52 of one tutor's slots, in order of start. It replies with `{id, student_id, tutor_id, bookings}` |
+| `POST /courses/preview` | student | Takes the same, and saves nothing. Each of its `{lessons}` has the `pack_id` and `credit_id` that would pay, or else a `problem` |
+| `GET /courses/:id` | either side, admin | Shows a course, with its canceled lessons too |
+| `POST /courses/:id/cancel` | either side | Cancels the lessons that are still to come. `{from, until}` are optional, and limit that to those that start at or after `from` and before `until` |
 | `GET /reports/expiring-credits?within_days=14` | admin | Lists the students whose unused credits expire within that time, most urgent first, each with the tutor they last booked |
 | `GET /healthz` | anyone | Says that the server is up |
 
-Times are RFC 3339, and every query parameter is optional. A list is `{items, next}`, with up to 100 items or `limit`. Pass `next` as `after` for the following page. To retry a write safely, send it with an `Idempotency-Key` header.
+A term's `first` is a local date and time, such as `2027-03-02T16:00`, in an IANA `zone` such as `America/New_York`. It has a slot at that local time for 1 to 52 `weeks`, except on the dates in the optional list `skip`. A time that occurs twice means the earlier, and one that the clocks jump over moves later by the jump. The zones' rules are built into the program, so rebuild it with a newer Stet when a country changes its own.
 
-A refusal is `{error}`. The school's own also have a `code`: `bad_expiry` or `bad_start` with a 400, and `no_credit`, `slot_taken`, `student_busy`, `tutor_busy`, `started` or `already_canceled` with a 409. NOTES.md has the limits and the open questions.
+Other times are RFC 3339, and every query parameter is optional. A list is `{items, next}`, with up to 100 items or `limit`. Pass `next` as `after` for the following page. To retry a write safely, send it with an `Idempotency-Key` header.
+
+A refusal is `{error}`. The school's own also have a `code`: `bad_expiry`, `bad_start`, `bad_zone`, `bad_skip` or `mixed_tutors` with a 400, and `no_credit`, `slot_taken`, `student_busy`, `tutor_busy`, `started`, `already_canceled` or `nothing_to_cancel` with a 409. A term or a course gets the refusal of its earliest slot that has one. NOTES.md has the limits and the open questions.
 
 ## What's proved and what's tested
 
 The numbers are those of the rules in NOTES.md.
 
-**Proved of booking** (1, 2), in src/rules.stet and src/bookings.stet:
+**Proved of a single booking** (1, 2), in src/rules.stet and src/bookings.stet:
 - A request saves one booking at most, for the caller and the slot that they asked for, and only before it starts. The reply is the saved booking.
 - It takes the soonest-expiring credit that's valid when the lesson starts, of those that were found for that student.
 - Once a student's request reaches the handler, it's only turned away if a lookup or the save fails, the slot isn't on offer, has started or is taken, they have another lesson then, or none of those credits is valid.
@@ -71,11 +79,20 @@ The numbers are those of the rules in NOTES.md.
 - No cancellation shortens a credit's life, and a credit that was valid for the lesson hasn't expired when it's canceled.
 - That outcome is what's saved, once, for the booking that was asked for and the credit that was found with it. The reply is the saved booking. The slot is withdrawn exactly if the tutor cancels.
 
-**Proved of callers** (6, 8), in src/main.stet: a booking, a cancellation, an offer or a withdrawal is only saved after the function that checks the caller's token has passed in the same transaction, and it's saved as the person and in the role that this returned. The check itself is only tested.
+**Proved of terms and courses** (9, 10, 11), in src/slots.stet, src/rules.stet and src/courses.stet:
+- A term only succeeds if it has saved as many slots as it has weeks that aren't skipped. The slots' times are only tested.
+- Booking and previewing get their plan from the same function. It goes through the slots in the order that they were found, and gives each the soonest-expiring valid credit that no earlier one took, of those that were found for that student. No credit pays for two lessons, and a lesson only gets `no_credit` if none is left that's valid. A lesson that has another problem takes no credit.
+- Nothing of a course is saved unless that plan pays for every lesson, and then each is saved with the plan's credit. It only succeeds once all of them are. Apart from its list of slots or a failed statement, it's only refused for the plan's first problem.
+- A preview shows that plan, lesson by lesson.
+- Canceling a course passes each of the lessons that were found and asked for, and no other, to the function that cancels a single one, all as the caller and at one instant. It's only refused if the course isn't found, there's no such lesson, or that function fails.
 
-**Where the proofs stop:** they can't see into SQL. "Found" means what a lookup returned, and "saved" means passed to the function that has the statement. That those statements read and write the right rows is checked by the database or tested, as below. The proofs also trust sign-in and the clock, and don't rule out a panic or a failed commit. A cancellation's statements are sent with the commit, so that includes their failure.
+That a refusal or a failure undoes the earlier saves is up to the transaction, and is only tested. So are the order of a course's slots, which problems other than `no_credit` they have, which of two credits that tie is first, and that booking just the lessons that a preview allows takes the credits that it showed.
 
-**Checked by the compiler:** only the functions that src/main.stet lists write to the school's tables, and only the two proved handlers call the ones that save a booking or a cancellation. Statements can only take their tables from src/access.stet. A route that writes can't take the caller that skips the token's second check.
+**Proved of callers** (6, 8), in src/main.stet: a booking, a course, a cancellation, an offer or a withdrawal is only saved after the function that checks the caller's token has passed in the same transaction, and it's saved as the person and in the role that this returned. The check itself is only tested.
+
+**Where the proofs stop:** they can't see into SQL. "Found" means what a lookup returned, and "saved" means passed to the function that has the statement. That those statements read and write the right rows is checked by the database or tested, as below. The proofs also trust sign-in and the clock, and don't rule out a panic or a failed commit. A cancellation's statements are sent with the next read or the commit, so that includes their failure.
+
+**Checked by the compiler:** only the functions that src/main.stet lists write to the school's tables, and only the proved handlers reach the ones that save a booking or a cancellation. A preview can't write (11). Statements can only take their tables from src/access.stet. A route that writes can't take the caller that skips the token's second check.
 
 **Checked by the database at each commit,** and not proved. src/database.tests tries to break each of these:
 - No credit is spent twice, or spent again once it's forfeited. A booking has one of its student's own credits, which is valid when the lesson starts (1).
@@ -83,7 +100,8 @@ The numbers are those of the rules in NOTES.md.
 - A booking begins as booked, and is never deleted, or moved to another credit or slot. Its cancellation is final, and is dated before the lesson. A student's is late exactly if that date gives under 24 hours' notice (1, 3).
 - A credit's expiration is always its pack's, plus 14 days for each of its lessons that a tutor canceled. A credit never changes pack or is deleted, and a pack's student and dates never change (3, 4).
 - Nobody has two lessons at once, and no slot is both booked and withdrawn (5).
+- A course's lessons all have its student and its tutor, and a booking never joins or leaves a course.
 
 The database takes the server's word for who canceled and when, and doesn't stop someone who can truncate or alter its tables. Nor does it stop a credit from being added to a pack that's already issued, which no route does.
 
-**Only tested:** sign-in and who may see, cancel or issue what (6), the report (7), that a replaced token is refused (8), the quota and that it never stops a cancellation, the lists and the credits' states that they show, and that the lookups give no reason to refuse a valid request. The tests compare the server with a plain model of the school, try every route as every role, retry through crashes and lost replies, race two real copies of it on one database, and time its reads among 20,000 students and 300,000 bookings. They also play scenes with and without a secret, to see that no reply gives away a student's other pack or who booked a slot. But ids count up, so their gaps show how many accounts, packs, credits and bookings the school has, and how large a pack is.
+**Only tested:** sign-in and who may see, cancel or issue what (6), the report (7), that a replaced token is refused (8), the quota, what it counts and that it never stops a cancellation or a preview, the lists and the credits' states that they show, and that the lookups give no reason to refuse a valid request. The tests compare the server with a plain model of the school, try every route as every role, retry through crashes and lost replies, race two real copies of it on one database, and time its reads among 20,000 students and 300,000 bookings. They also play scenes with and without a secret, to see that no reply gives away a student's other pack or who booked a slot. But ids count up, so their gaps show how many accounts, packs, credits, bookings and courses the school has, and how large a pack is.
