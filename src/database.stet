@@ -213,5 +213,26 @@ pub Migrations is db.Schema {
       "booking",
       "new.course_id is not distinct from old.course_id",
     ).ignorable(),
+    // This replaces `soonest_credit_first`, so that a moved lesson can keep a credit that ties with
+    // an older one. A move cancels with notice, and books the same tutor, at one instant.
+    db_rules.on_insert(
+      "soonest_credit_first_or_kept_in_a_tie",
+      "booking",
+      """
+        exists (
+          select 1 from (
+            select id, expires_at from credit
+            where student_id = new.student_id and expires_at > new.starts_at and not exists (
+              select 1 from booking where credit_id = credit.id and holds_credit and id <> new.id)
+            order by expires_at, id limit 1) soonest
+          where soonest.id = new.credit_id or (
+            soonest.expires_at = (select expires_at from credit where id = new.credit_id)
+            and exists (
+              select 1 from booking
+              where credit_id = new.credit_id and status = 'canceled_with_notice'
+                and canceled_at = new.booked_at and tutor_id = new.tutor_id)))
+        """,
+    ).ignorable(),
+    db_rules.drop("soonest_credit_first").ignorable(),
   ]
 }

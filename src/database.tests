@@ -205,6 +205,36 @@ test "the database only lets a booking take the soonest-expiring credit that's u
   })
 }
 
+test "the database lets only a move pass over an older credit, and only one that ties" {
+  with_server(() => {
+    (ann, tom, una) = (student("Ann"), tutor("Tom"), tutor("Una"))
+    _ = (ann.buy(3, march(20)), ann.buy(1, march(10)))
+    (own, newer) = (2, 3)
+    (first, second) = (ann.book(tom.offer(march(11))), ann.book(tom.offer(march(12))))
+    expect ann.cancel(first.int_at("id")).status() == 200 and second.int_at("credit_id") == own
+
+    (early, late, unas) = (tom.offer(march(9)), tom.offer(march(13)), una.offer(march(13)))
+    for (slot, credit, booked_at, expected) in [
+      (early, own, march(2), "soonest_credit_first"),
+      (late, newer, march(2), "soonest_credit_first"),
+      (late, own, march(2) + 1us, "soonest_credit_first"),
+      (unas, own, march(2), "soonest_credit_first"),
+      (late, own, march(2), "saved"),
+    ] {
+      statements: List<Sql> = [
+        "update booking set status = 'canceled_with_notice', canceled_at = {march(2)} where id = 2",
+        """
+          insert into booking (slot_id, student_id, tutor_id, starts_at, ends_at, pack_id, credit_id, booked_at)
+          select slot.id, student_id, tutor_id, starts_at, ends_at, pack_id, credit.id, {booked_at}
+          from slot, credit where slot.id = {slot} and credit.id = {credit}
+          """,
+      ]
+
+      expect outcome_of_all(statements).contains(expected)
+    }
+  })
+}
+
 test "the database keeps a lesson in the course that it began in, with the same two people" {
   with_server(() => {
     (ann, bo, tom, una) = (student("Ann"), student("Bo"), tutor("Tom"), tutor("Una"))
