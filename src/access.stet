@@ -156,6 +156,8 @@ pub Party is verbs.Caller<Identity> {
   }
 }
 
+pub fn Student.as_party(self) -> Party { Party { side: :student, id: @id } }
+
 pub fn Party.as_user(self) -> User {
   User { who: if @side == :student { :student(@id) } else { :tutor(@id) } }
 }

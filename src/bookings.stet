@@ -1,4 +1,4 @@
-// Students book slots, for one credit each, and either side can cancel.
+// Students book slots, for one credit each, and can move to another. Either side can cancel.
 import error
 import format
 import json { Json }
@@ -18,6 +18,7 @@ pub fn add_routes(edit router: http.Router<access.Identity>) {
   router.read("GET /bookings", list_bookings)
   router.query("GET /bookings/:id", show_booking)
   router.change("POST /bookings/:id/cancel", cancel)
+  router.change("POST /bookings/:id/move", move)
 }
 
 pub data Booking is Json, Row {
@@ -223,18 +224,8 @@ pub fn cancel_at(edit tx: Tx, party: Party, id: Int, now: Moment) -> Booking {
   claim if succeeds and party.side == :tutor { slots.withdraw returned _ }
 
   (booking, credit) = find_paid(edit tx, party, id)
-  lesson = rules.Lesson {
-    status: booking.status,
-    starts_at: booking.starts_at,
-    credit_expires_at: credit.expires_at,
-  }
-
-  after = rules.cancel(lesson, party.side, now) catch refusal {
-    fail match refusal {
-      :already_canceled =>
-        error.conflict("That lesson is already canceled.", code: "already_canceled")
-      :started => error.conflict("That lesson has started.", code: "started")
-    }
+  after = rules.cancel(as_lesson(booking, credit), party.side, now) catch why {
+    fail lesson_refusal(why)
   }
 
   canceled = Booking { ..booking, status: after.status, canceled_at: now }
@@ -244,6 +235,45 @@ pub fn cancel_at(edit tx: Tx, party: Party, id: Int, now: Moment) -> Booking {
   // A tutor who cancels can't teach then, so the time isn't offered to anyone else.
   if party.as_tutor() is some(tutor) { slots.withdraw(edit tx, tutor, booking.slot_id) }
   canceled
+}
+
+// It's one transaction, so the old lesson is only given up if the new one is booked.
+fn move(student: Student, edit tx: Tx, id: Int, new: NewBooking) -> Created<Booking> {
+  now = Clock.now()
+  (booking, own) = find_paid(edit tx, student.as_party(), id)
+  after = rules.move(as_lesson(booking, own), now) catch why { fail lesson_refusal(why) }
+  slot =
+    find_offered(edit tx, student, new.slot_id) else fail error.not_found("There's no such slot.")
+  if slot.tutor_id != booking.tutor_id {
+    fail error.bad_request("A lesson can't be moved to another tutor.", code: "mixed_tutors")
+  }
+
+  // One tutor's slots never overlap, so the old lesson is only in the way of its own slot.
+  if obstacle(edit tx, student, slot, now) is some(problem) { fail refusal(problem) }
+  unused = packs.credits_to_choose_from(edit tx, student, now, lessons: 1)
+  credit = rules.credit_for_move(own, unused, slot.starts_at) else fail refusal(:no_credit)
+
+  canceled = Booking { ..booking, status: after.status, canceled_at: now }
+  save_cancellation(edit tx, student.as_party(), booking, canceled, own, credit_after: own)
+  Created(save_booking(edit tx, student, slot, credit, now, booking.course.value.course_id))
+}
+
+fn as_lesson(booking: Booking, credit: rules.Credit) -> rules.Lesson {
+  rules.Lesson {
+    status: booking.status,
+    starts_at: booking.starts_at,
+    credit_expires_at: credit.expires_at,
+  }
+}
+
+fn lesson_refusal(why: rules.Refusal) -> error.Error {
+  reason: Literal = match why {
+    :already_canceled => "That lesson is already canceled."
+    :started => "That lesson has started."
+    :too_late => "A lesson can only be moved with 24 hours' notice."
+  }
+
+  error.conflict("{reason}", code: "{why}")
 }
 
 // Finds one of the party's bookings, and the credit that paid for it.

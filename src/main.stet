@@ -31,8 +31,8 @@ claim never uses Db.write except [
 ]
 
 // So no other route can get around what's proved of these.
-claim never uses bookings.save_booking except [bookings.book, courses.book]
-claim never uses bookings.save_cancellation except [bookings.cancel_at]
+claim never uses bookings.save_booking except [bookings.book, bookings.move, courses.book]
+claim never uses bookings.save_cancellation except [bookings.cancel_at, bookings.move]
 claim never uses bookings.cancel_at except [bookings.cancel, courses.cancel]
 
 // A student's or a tutor's write is made as the person whose token was checked in its transaction,

@@ -27,6 +27,7 @@ fn set_up_customer(name: Str) -> Customer {
   course = pupil.book_course([teacher.offer(march(8)), teacher.offer(march(9))])
   _ = pupil.cancel_course(course.int_at("id"), from: march(8), until: march(10))
   _ = pupil.book_course([teacher.offer(march(11)), teacher.offer(march(12))])
+  _ = pupil.move(pupil.book(teacher.offer(march(13))).int_at("id"), teacher.offer(march(14)))
   for path in ["/accounts", "/packs", "/slots", "/bookings"] {
     _ = pupil.client.get("{path}?after={pupil.client.get("{path}?limit=1").text_at("next")}")
   }
@@ -39,6 +40,7 @@ fn set_up_customer(name: Str) -> Customer {
     refused: [
       (pupil.client, "POST DELETE /slots/*"),
       (teacher.client, "POST /bookings"),
+      (teacher.client, "POST /bookings/:id/move"),
       (teacher.client, "POST /courses"),
       (teacher.client, "POST /courses/preview"),
     ],

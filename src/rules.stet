@@ -19,6 +19,14 @@ pub fn credit_for(unused: [Credit], lesson_starts_at: Moment) -> Credit? {
   unused.filter(credit => lesson_starts_at < credit.expires_at).min_by(credit => credit.expires_at)
 }
 
+// Chooses which credit pays for a lesson once it's moved. It keeps its own, unless that would break
+// the rule that a booking takes the soonest-expiring credit that's valid.
+pub fn credit_for_move(own: Credit, unused: [Credit], lesson_starts_at: Moment) -> Credit? {
+  other = credit_for(unused, lesson_starts_at)
+  if own.expires_at <= lesson_starts_at { return other }
+  if other is some(credit) and credit.expires_at < own.expires_at { other } else { own }
+}
+
 // Why a lesson can't be booked.
 pub type Problem = started | slot_taken | student_busy | no_credit
 pub Problem is Json
@@ -93,7 +101,7 @@ pub Status is Json
 pub Status is Row
 
 pub type Side = student | tutor
-pub type Refusal = already_canceled | started
+pub type Refusal = already_canceled | started | too_late
 
 // All that a cancellation goes by or changes: one booking, and the credit that paid for it.
 pub data Lesson { status: Status, starts_at: Moment, credit_expires_at: Moment }
@@ -143,4 +151,11 @@ pub fn cancel(lesson: Lesson, by: Side, now: Moment) -> Lesson {
       credit_expires_at: lesson.credit_expires_at + extension,
     }
   }
+}
+
+// Returns the old lesson as it is after its student has moved it to another time.
+pub fn move(lesson: Lesson, now: Moment) -> Lesson {
+  after = cancel(lesson, :student, now)
+  if after.status == :canceled_late { fail Refusal.too_late }
+  after
 }

@@ -54,7 +54,7 @@ pub fn utc(text: Str) -> Moment {
   time.parse("2027-{text}:00Z") else panic("that isn't a time")
 }
 
-// Like `with_server`, but the clock starts on 2027-01-06 at noon, as the cases about terms do.
+// Like `with_server`, but the clock starts on 2027-01-06 at noon, as the tickets' cases do.
 pub fn in_january(scene: fn()) {
   with_server(() => {
     scenarios.move_clock(utc("01-06T12:00") - Clock.now())
@@ -119,6 +119,14 @@ pub fn Person.book(self, slot_id: Int) -> Reply { post_booking(@client, slot_id)
 
 pub fn Person.cancel(self, booking_id: Int) -> Reply {
   @client.post("/bookings/{booking_id}/cancel", "")
+}
+
+pub fn post_move(client: TestClient, booking_id: Int, slot_id: Int) -> Reply {
+  client.post("/bookings/{booking_id}/move", json.object().put("slot_id", slot_id).finish())
+}
+
+pub fn Person.move(self, booking_id: Int, slot_id: Int) -> Reply {
+  post_move(@client, booking_id, slot_id)
 }
 
 pub fn post_slot_ids(client: TestClient, path: Str, slot_ids: List<Int>) -> Reply {

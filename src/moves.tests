@@ -1,0 +1,174 @@
+import keys
+import server/scenarios { Reply }
+import server/test_db
+import ./school {
+  Person, admin, column, credits_in, in_january, post_move, skip_to, student, tutor, utc,
+}
+
+with scenarios, Keys, keys.KeyChecks = school.fake_keys()
+
+// Tom's slots, at 16:00 on January 12, 14, 19 and 21, and Una's, which overlaps B.
+const a = 1
+const b = 2
+const c = 3
+const d = 4
+const e = 5
+
+// Ann's first pack, and her first booking.
+const pack = 1
+const lesson = 1
+
+// Runs a scene with Ann and Bob, who have no credits yet, and Tom.
+fn with_slots(scene: fn(Person, Person, Person)) {
+  in_january(() => {
+    tom = tutor("Tom")
+    for day in [12, 14, 19, 21] { _ = tom.offer(utc("01-{day}T16:00")) }
+    expect tutor("Una").offer(utc("01-14T16:30")) == e
+    scene(student("Ann"), student("Bob"), tom)
+  })
+}
+
+// The same, once Ann has that many credits and has booked A, and Bob has one.
+fn with_lesson(credits: Int, scene: fn(Person, Person, Person)) {
+  with_slots((ann, bob, tom) => {
+    _ = (ann.buy(credits, utc("06-01T00:00")), bob.buy(1, utc("06-01T00:00")))
+    expect ann.book(a).int_at("id") == lesson
+    scene(ann, bob, tom)
+  })
+}
+
+// Each of the person's bookings, as its slot and its status, such as "1 booked".
+fn lessons_of(person: Person) -> Text {
+  list = person.client.get("/bookings")
+  List
+    .filled_by(list.int_at("items.size"), i => {
+      "{list.int_at("items.{i}.slot_id")} {list.text_at("items.{i}.status")}"
+    })
+    .join(", ")
+}
+
+fn refusal(reply: Reply) -> Text { "{reply.status()} {reply.text_at("code")}" }
+
+test "a move cancels the old lesson, and books the new one on the same credit" {
+  with_lesson(1, (ann, _, _) => {
+    moved = ann.move(lesson, b)
+    id = moved.int_at("id")
+    expect moved.status() == 201 and id != lesson and moved.json_at("course_id") == "null"
+    expect (moved.int_at("pack_id"), moved.int_at("credit_id")) == (pack, 1)
+    expect ann.client.get("/bookings/{id}").body == moved.body
+    expect lessons_of(ann) == "{a} canceled_with_notice, {b} booked"
+    expect column(ann.client.get("/slots"), "id") == "{a} {e} {c} {d}"
+    expect credits_in(pack) == "spent 06-01"
+
+    expect refusal(ann.move(lesson, c)) == "409 already_canceled"
+    expect ann.move(id, a).status() == 201
+    expect lessons_of(ann) == "{a} canceled_with_notice, {a} booked, {b} canceled_with_notice"
+  })
+}
+
+// A request takes some 30 ms to reach its handler, so it's rules.tests that has the exact instant.
+test "a lesson can be moved until 24 hours before it starts" {
+  with_lesson(1, (ann, _, _) => {
+    skip_to(utc("01-11T16:00") - 100ms)
+    expect ann.move(lesson, b).status() == 201
+    expect lessons_of(ann) == "{a} canceled_with_notice, {b} booked"
+  })
+}
+
+test "any later, a move is refused before its slot is looked at, and forfeits nothing" {
+  with_lesson(1, (ann, _, _) => {
+    for (at, code) in [(utc("01-11T16:00") + 1s, "too_late"), (utc("01-12T16:00"), "started")] {
+      skip_to(at)
+      for slot in [b, e, 99] { expect refusal(ann.move(lesson, slot)) == "409 {code}" }
+      expect lessons_of(ann) == "{a} booked" and credits_in(pack) == "spent 06-01"
+    }
+  })
+}
+
+test "a move to a slot that's taken, missing or another tutor's changes nothing" {
+  with_lesson(1, (ann, bob, tom) => {
+    expect bob.book(b).status() == 201 and tom.client.delete("/slots/{c}").status() == 204
+    for slot in [b, a] { expect refusal(ann.move(lesson, slot)) == "409 slot_taken" }
+    for slot in [c, 99] { expect ann.move(lesson, slot).status() == 404 }
+    expect refusal(ann.move(lesson, e)) == "400 mixed_tutors"
+    expect lessons_of(ann) == "{a} booked" and credits_in(pack) == "spent 06-01"
+  })
+}
+
+test "only a lesson's student can move it" {
+  with_lesson(1, (ann, bob, tom) => {
+    expect bob.move(lesson, b).status() == 404 and ann.move(99, b).status() == 404
+    for client in [tom.client, admin()] {
+      for id in [lesson, 99] { expect post_move(client, id, b).status() == 403 }
+    }
+
+    expect lessons_of(ann) == "{a} booked"
+  })
+}
+
+test "a lesson can't be moved to a time when its student has another" {
+  with_lesson(2, (ann, _, _) => {
+    expect ann.book(e).status() == 201
+    expect refusal(ann.move(lesson, b)) == "409 student_busy"
+    expect refusal(ann.move(lesson, e)) == "400 mixed_tutors"
+    expect ann.move(lesson, c).int_at("credit_id") == 1
+  })
+}
+
+test "a lesson can be moved to a slot that's about to start, but not to one that has" {
+  with_lesson(1, (ann, _, tom) => {
+    (id, next) = (ann.move(lesson, d).int_at("id"), tom.offer(utc("01-12T17:00")))
+    skip_to(utc("01-12T16:00"))
+    expect refusal(ann.move(id, a)) == "409 started"
+    expect ann.move(id, next).status() == 201 and credits_in(pack) == "spent 06-01"
+  })
+}
+
+// ## Which credit pays
+
+test "a moved lesson keeps its credit, though an older one that expires with it is unused" {
+  with_lesson(2, (ann, _, _) => {
+    second = ann.book(c).int_at("id")
+    expect ann.cancel(lesson).status() == 200
+    expect ann.move(second, d).int_at("credit_id") == 2
+    expect credits_in(pack) == "available 06-01, spent 06-01"
+  })
+}
+
+test "a moved lesson takes a credit that expires sooner than its own, if that's valid then" {
+  with_lesson(1, (ann, _, _) => {
+    sooner = ann.buy(1, utc("01-19T16:00"))
+    moved = ann.move(lesson, c)
+    expect moved.int_at("pack_id") == pack
+    expect ann.move(moved.int_at("id"), b).int_at("pack_id") == sooner
+    expect credits_in(pack) == "available 06-01" and credits_in(sooner) == "spent 01-19"
+  })
+}
+
+test "a lesson can only be moved past its credit's expiration if another credit can pay" {
+  with_slots((ann, _, _) => {
+    _ = (ann.buy(1, utc("01-19T16:00")), ann.book(a))
+    expect refusal(ann.move(lesson, c)) == "409 no_credit"
+    expect lessons_of(ann) == "{a} booked" and credits_in(pack) == "spent 01-19"
+
+    (_, next) = (ann.buy(1, utc("06-01T00:00")), ann.buy(1, utc("02-01T00:00")))
+    expect ann.move(lesson, c).int_at("pack_id") == next
+    expect credits_in(pack) == "available 01-19" and credits_in(next) == "spent 02-01"
+  })
+}
+
+// The access test can't try this of a request that only works once.
+test "whichever credit pays, a move changes no account, pack or credit" {
+  with_lesson(1, (ann, _, _) => {
+    _ = ann.buy(1, utc("01-19T16:00"))
+    before = rows_to_leave_alone()
+    expect ann.move(lesson, each(b, c)).status() == 201
+    expect rows_to_leave_alone() == before
+  })
+}
+
+fn rows_to_leave_alone() -> List<List<Text?>> {
+  test_db.rows("select id, name, role, token_hash::text from account order by id")
+    + test_db.rows("select * from pack order by id")
+    + test_db.rows("select * from credit order by id")
+}
