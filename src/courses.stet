@@ -189,7 +189,7 @@ fn save_course(edit tx: Tx, student: Student, tutor_id: Int) -> Course {
 fn show_course(user: User, edit tx: Tx, id: Int) -> CourseDetails {
   course = error.found(tx.find<Course>(access.visible_courses(user), id))
   lessons = tx.all<Booking>(
-    "select * from {access.visible_bookings(user)} where course_id = {id} order by starts_at"
+    "select * from {access.visible_bookings(user)} where course_id = {id} order by starts_at, id"
   )
   CourseDetails { course: format.Flat(course), bookings: lessons }
 }

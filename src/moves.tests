@@ -172,3 +172,32 @@ fn rows_to_leave_alone() -> List<List<Text?>> {
     + test_db.rows("select * from pack order by id")
     + test_db.rows("select * from credit order by id")
 }
+
+// ## Courses
+
+test "a moved lesson stays in its course, and canceling the course covers it" {
+  with_slots((ann, _, tom) => {
+    _ = (ann.buy(2, utc("06-01T00:00")), ann.book_course([a, c]))
+    expect ann.move(lesson, d).int_at("course_id") == 1
+    course = ann.client.get("/courses/1")
+    expect column(course, "slot_id", "bookings") == "{a} {c} {d}"
+    expect column(course, "status", "bookings") == "canceled_with_notice booked booked"
+    expect column(course, "credit_id", "bookings") == "1 2 1"
+
+    expect column(tom.cancel_course(1), "status", "bookings")
+      == "canceled_with_notice canceled_by_tutor canceled_by_tutor"
+    expect credits_in(pack) == "available 06-15, available 06-15"
+    expect column(ann.client.get("/slots"), "id") == "{a} {b} {e}"
+  })
+}
+
+test "a course shows bookings that start together in the order that they were made" {
+  with_slots((ann, _, _) => {
+    _ = (ann.buy(2, utc("06-01T00:00")), ann.book_course([a, c]))
+    var id = lesson
+    for slot in [b, a, b, a, b, a] { id = ann.move(id, slot).int_at("id") }
+    for course in [ann.client.get("/courses/1"), ann.cancel_course(1)] {
+      expect column(course, "id", "bookings") == "1 4 6 8 3 5 7 2"
+    }
+  })
+}
