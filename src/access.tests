@@ -22,7 +22,9 @@ test "neither another student nor her own tutor can tell that Ann has another pa
     (soon, late) = (tom.offer(march(6)), tom.offer(march(27)))
     expect bo.preview([soon, late]).text_at("lessons.1.problem") == "no_credit"
     expect bo.book_course([late]).text_at("code") == "no_credit"
-    expect bo.book_course([soon]).status() == 201
+    course = bo.book_course([soon])
+    expect course.status() == 201
+    expect bo.move(course.int_at("bookings.0.id"), late).text_at("code") == "no_credit"
     worlds.also_get(["/packs/{pack.int_at("id")}", "/packs?student_id={ann.id}"])
   })
 }
@@ -35,6 +37,7 @@ test "other students and tutors can't tell who booked a slot" {
     (tom, una) = (tutor("Tom"), tutor("Una"))
     for person in [ann, bo, cy] { _ = person.buy(3, march(20)) }
     _ = (ann.book(una.offer(march(3))), bo.book(una.offer(march(4))), una.offer(march(6)))
+    bos_lesson = bo.book(tom.offer(march(7))).int_at("id")
     slot = tom.offer(march(5))
     booking = worlds.secretly_either(
       owner: ann.client,
@@ -45,6 +48,8 @@ test "other students and tutors can't tell who booked a slot" {
     expect bo.book(slot).text_at("code") == "slot_taken"
     expect bo.book_course([slot]).text_at("code") == "slot_taken"
     expect bo.preview([slot]).text_at("lessons.0.problem") == "slot_taken"
+    expect bo.move(bos_lesson, slot).text_at("code") == "slot_taken"
+    expect bo.move(booking.int_at("id"), slot).status() == 404
     for outsider in [bo, una] { expect outsider.cancel(booking.int_at("id")).status() == 404 }
     expect post_term(una.client, "2027-03-04T19:00", 2).status() == 201
     worlds.also_get(["/bookings?student_id={ann.id}", "/bookings?tutor_id={tom.id}"])

@@ -67,6 +67,7 @@ test "no write by a student or a tutor is saved once their token has been replac
       (ann.book_course([tom.offer(march(3))]).int_at("bookings.0.id"), tom.offer(march(4)))
     (sender, method, path, body) = each(
       (ann, "POST", "/bookings", "\{\"slot_id\": {open}\}"),
+      (ann, "POST", "/bookings/{id}/move", "\{\"slot_id\": {open}\}"),
       (ann, "POST", "/courses", "\{\"slot_ids\": [{open}]\}"),
       (ann, "POST", "/bookings/{id}/cancel", "\{ \}"),
       (tom, "POST", "/bookings/{id}/cancel", "\{ \}"),

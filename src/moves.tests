@@ -1,4 +1,5 @@
 import keys
+import tasks
 import server/scenarios { Reply }
 import server/test_db
 import ./school {
@@ -199,5 +200,58 @@ test "a course shows bookings that start together in the order that they were ma
     for course in [ann.client.get("/courses/1"), ann.cancel_course(1)] {
       expect column(course, "id", "bookings") == "1 4 6 8 3 5 7 2"
     }
+  })
+}
+
+// ## Races and failures
+
+test "when two students move to one slot at once, the one who's refused keeps their lesson" {
+  with_lesson(1, (ann, bob, _) => {
+    (students, ids, from) = ([ann, bob], [lesson, bob.book(c).int_at("id")], [a, c])
+    replies = simulate(only: [], () => tasks.map_index(2, i => students[i].move(ids[i], b)))
+    (winner, loser) = if replies[0].status() == 201 { (0, 1) } else { (1, 0) }
+    expect replies[winner].status() == 201 and refusal(replies[loser]) == "409 slot_taken"
+    expect lessons_of(students[loser]) == "{from[loser]} booked"
+    if_moved = ["{a} canceled_with_notice, {b} booked", "{b} booked, {c} canceled_with_notice"]
+    expect lessons_of(students[winner]) == if_moved[winner]
+  })
+}
+
+test "of two moves of one lesson at once, only one happens" {
+  with_lesson(each(1, 2), (ann, _, _) => {
+    to = [b, d]
+    replies = simulate(only: [], () => tasks.map_index(2, i => ann.move(lesson, to[i])))
+    (winner, loser) = if replies[0].status() == 201 { (0, 1) } else { (1, 0) }
+    expect replies[winner].status() == 201 and refusal(replies[loser]) == "409 already_canceled"
+    expect lessons_of(ann) == "{a} canceled_with_notice, {to[winner]} booked"
+  })
+}
+
+test "a lesson that's moved while its course is canceled doesn't escape the cancellation" {
+  with_slots((ann, _, tom) => {
+    _ = (ann.buy(1, utc("06-01T00:00")), ann.book_course([a]))
+    statuses = simulate(only: [], () => tasks.map_index(2, i => {
+      if i == 0 { ann.move(lesson, b).status() } else { tom.cancel_course(1).status() }
+    }))
+
+    if statuses == [201, 200] {
+      expect lessons_of(ann) == "{a} canceled_with_notice, {b} canceled_by_tutor"
+    } else {
+      expect statuses == [409, 200] and lessons_of(ann) == "{a} canceled_by_tutor"
+    }
+
+    expect credits_in(pack) == "available 06-15"
+  })
+}
+
+test "whatever fails, a move happens whole or not at all, and retries make it once" {
+  set_time_limit(5m)
+  with_lesson(1, (ann, _, _) => {
+    retrying = ann.client.with_header("idempotency-key", "move")
+    moved = "{a} canceled_with_notice, {b} booked"
+    simulate(() => { _ = post_move(retrying, lesson, b) })
+    expect ["{a} booked", moved].has(lessons_of(ann))
+    expect post_move(retrying, lesson, b).status() == 201
+    expect lessons_of(ann) == moved and credits_in(pack) == "spent 06-01"
   })
 }

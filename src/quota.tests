@@ -80,3 +80,16 @@ test "a course counts once for each lesson, and its previews and cancellations d
     expect ann.cancel_course(1).status() == 200
   })
 }
+
+test "a move counts once, whether or not it's refused, and none is made past the quota" {
+  set_time_limit(5m)
+  with_server(() => {
+    (ann, tom) = (student("Ann"), tutor("Tom"))
+    (_, first, second) = (ann.buy(1, march(20)), tom.offer(march(5)), tom.offer(march(6)))
+    id = ann.move(ann.book(first).int_at("id"), second).int_at("id")
+    expect ann.move(id, second).text_at("code") == "slot_taken"
+    expect writes_left(ann, "/bookings/{id}/move") == 5_000 - 3
+    expect ann.move(id, first).status() == 429
+    expect column(admin().get("/bookings"), "status") == "canceled_with_notice booked"
+  })
+}
