@@ -30,6 +30,8 @@ type Step =
   | withdraw(tutor: Index, slot: u8)
   | student_cancels(lesson: u8)
   | tutor_cancels(lesson: u8)
+  | move(lesson: u8, to: Ahead)
+  | move_to_earlier_offer(lesson: u8, slot: u8)
   | offer_term(tutor: Index, first: Ahead, skips_first: Bool)
   | book_course(student: Index, lessons: Lessons, earlier_slot: u8?)
   | cancel_course(course: u8, by_tutor: Bool, from: Ahead?, until: Ahead?)
@@ -175,6 +177,37 @@ fn Model.try_cancel(edit self, at: Int, by_tutor: Bool) -> Bool {
   true
 }
 
+fn Model.move(edit self, at: Int, slot: ModelSlot) {
+  lesson = @lessons[at]
+  reply = @students[lesson.student].move(lesson.id, slot.id)
+  if lesson.status != "booked" {
+    expect reply.text_at("code") == "already_canceled"
+  } else if lesson.slot.span.starts <= @now {
+    expect reply.text_at("code") == "started"
+  } else if lesson.slot.span.starts - @now <= day {
+    expect reply.text_at("code") == "too_late"
+  } else if @withdrawn.has(slot) {
+    expect reply.status() == 404
+  } else if slot.tutor != lesson.slot.tutor {
+    expect reply.text_at("code") == "mixed_tutors"
+  } else if slot == lesson.slot {
+    expect reply.text_at("code") == "slot_taken"
+  } else {
+    // It's canceled and booked again, in a copy of the model, but keeps its credit in a tie.
+    var trial = copy self
+    expect trial.try_cancel(at, by_tutor: false)
+    match trial.outcome(lesson.student, slot) {
+      :paid(soonest) => {
+        is_tie = @credits[soonest].expires == @credits[lesson.credit].expires
+        credit = if is_tie { lesson.credit } else { soonest }
+        trial.add(ModelLesson { ..lesson, id: reply.int_at("id"), slot, credit })
+        self = trial
+      }
+      :refused(code) => { expect reply.text_at("code") == code }
+    }
+  }
+}
+
 fn date(half_hours: Int) -> Text { "{moment(half_hours)}"[..10] }
 
 // Offers three weeks in UTC. slots.tests has the zones whose clocks change.
@@ -256,7 +289,9 @@ fn Model.cancel_course(edit self, choice: u8, by_tutor: Bool, from: Int?, until:
   if count == 0 {
     expect reply.text_at("code") == "nothing_to_cancel"
   } else {
-    own = @lessons.filter(lesson => lesson.course == id)
+    own = @lessons
+      .filter(lesson => lesson.course == id)
+      .sorted_by(lesson => lesson.slot.span.starts)
     expect column(reply, "status", "bookings") == own.map(lesson => lesson.status).join(" ")
   }
 }
@@ -345,6 +380,14 @@ fn Model.play(edit self, round: Round) {
     :withdraw(who, choice) => @withdraw(who, @slots[position(choice, @slots.size)])
     :student_cancels(choice) => @cancel(choice, by_tutor: false)
     :tutor_cancels(choice) => @cancel(choice, by_tutor: true)
+    :move(_, _) | :move_to_earlier_offer(_, _) if @lessons.is_empty() => {}
+    :move(choice, to) => {
+      at = position(choice, @lessons.size)
+      offered = @offer(@lessons[at].slot.tutor, Span { starts: @time(to), ends: @time(to) + 1 })
+      @move(at, offered)
+    }
+    :move_to_earlier_offer(choice, to) =>
+      @move(position(choice, @lessons.size), @slots[position(to, @slots.size)])
     :offer_term(who, first, skips_first) => @offer_term(who, @time(first), skips_first)
     :book_course(who, lessons, earlier) => {
       var chosen = List<ModelSlot>()
@@ -407,4 +450,25 @@ test "it agrees about courses that are booked and then canceled" (courses: Cours
   }
 
   play_all(rounds)
+}
+
+// Random steps seldom move a lesson once its student's credits have changed, or one in a course.
+data MoveRounds { base: Round, lessons: Lessons, life: Ahead, first_to: Ahead, then_to: Ahead }
+
+test "it agrees about lessons that are moved after their student's credits change" (
+  moves: MoveRounds,
+) {
+  set_time_limit(5m)
+  base = moves.base
+  steps: List<Step> = [
+    :book_course(base.student, moves.lessons, none),
+    :student_cancels(1),
+    :move(0, moves.first_to),
+    :buy(base.student, moves.life),
+    base.then,
+    :move(0, moves.then_to),
+    :cancel_course(0, true, none, none),
+  ]
+
+  play_all(steps.map(then => Round { ..base, then }))
 }
