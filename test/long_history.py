@@ -87,6 +87,15 @@ def book_and_cancel(student, tutor):
     assert quickly(tutor, "DELETE", f"/slots/{offer(tutor, 74)}") == {}
 
 
+def move_in_a_tie(student, tutor):
+    """Moves the lesson whose credit has the long history, and then one that passes over that credit."""
+    lessons = [quickly(student, "POST", "/bookings", {"slot_id": offer(tutor, hours)}) for hours in [60, 61]]
+    for lesson, hours in zip(lessons, [62, 63]):
+        moved = quickly(student, "POST", f"/bookings/{lesson['id']}/move", {"slot_id": offer(tutor, hours)})
+        assert moved["credit_id"] == lesson["credit_id"]
+        assert "canceled_at" in quickly(student, "POST", f"/bookings/{moved['id']}/cancel")
+
+
 def book_and_cancel_a_year(student, tutor):
     offered = quickly(tutor, "POST", "/slots/weekly", term(80, 52))["slots"]
     year = {"slot_ids": [slot["id"] for slot in offered]}
@@ -106,6 +115,7 @@ with running(copies=1):
     add_history(ann_id, tom_id, issue(ann_id, 10, 10))
     for token in [ADMIN, ann, bo, una, tom]:
         read_everything(token, ann_id, tom_id)
+    move_in_a_tie(ann, tom)
     book_and_cancel(ann, tom)
     issue(ann_id, 52, 400)
     book_and_cancel_a_year(ann, tom)

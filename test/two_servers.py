@@ -158,6 +158,61 @@ def race_a_course_against_a_withdrawal_and_a_cancellation():
         assert [credit["expires_at"][:10] for credit in credits_in(pack)] == days
 
 
+def booked_slots(student):
+    return [booking["slot_id"] for booking in call(student, "GET", "/bookings")["items"] if booking["status"] == "booked"]
+
+
+def race_moves():
+    """Twelve students move to one slot at once, and then one of them to twelve slots at once."""
+    _, gus = enroll("Gus", "tutor")
+    students = [enroll(f"Student {i}", "student") for i in range(12)]
+    packs = [issue(student, 2, 10) for student, _ in students]
+    tokens = [token for _, token in students]
+    lessons = [call(token, "POST", "/bookings", {"slot_id": offer(gus, 48 + i)}) for i, token in enumerate(tokens)]
+    wanted = {"slot_id": offer(gus, 60)}
+    replies = post_at_once([(token, f"/bookings/{old['id']}/move", wanted) for token, old in zip(tokens, lessons)])
+    assert outcomes(replies) == {"booked": 1, "slot_taken": 11}, replies
+    lessons = [old if "code" in reply else reply for old, reply in zip(lessons, replies)]
+    assert [booked_slots(token) for token in tokens] == [[lesson["slot_id"]] for lesson in lessons]
+
+    path = f"/bookings/{lessons[0]['id']}/move"
+    replies = post_at_once([(tokens[0], path, {"slot_id": offer(gus, 61 + i)}) for i in range(12)])
+    assert outcomes(replies) == {"booked": 1, "already_canceled": 11}, replies
+    assert booked_slots(tokens[0]) == [reply["slot_id"] for reply in replies if "id" in reply]
+    for pack in packs:
+        assert [credit["state"] for credit in credits_in(pack)] == ["spent", "available"]
+
+
+def race_a_move_against_a_withdrawal_and_a_cancellation():
+    _, hal = enroll("Hal", "tutor")
+    for turn in range(45):
+        ivy_id, ivy = enroll(f"Ivy {turn}", "student")
+        pack, slots = issue(ivy_id, 1, 40), offer_term(hal, 48 + turn, 3)
+        [lesson] = call(ivy, "POST", "/courses", {"slot_ids": slots[:1]})["bookings"]
+        (moved, reply), (withdrawn, _) = send_pair(
+            turn,
+            (ivy, "POST", f"/bookings/{lesson['id']}/move", {"slot_id": slots[1]}),
+            (hal, "DELETE", f"/slots/{slots[1]}", None),
+        )
+        assert (moved, withdrawn) in [(201, 409), (404, 204)], (moved, withdrawn)
+        if moved == 201:
+            lesson = reply
+        assert booked_slots(ivy) == [lesson["slot_id"]]
+
+        # Wherever the lesson is by then, canceling its course covers it.
+        (moved, reply), (canceled, _) = send_pair(
+            turn,
+            (ivy, "POST", f"/bookings/{lesson['id']}/move", {"slot_id": slots[2]}),
+            (hal, "POST", f"/courses/{lesson['course_id']}/cancel", {}),
+        )
+        outcome = (moved, reply.get("code"), canceled)
+        assert outcome in [(201, None, 200), (409, "already_canceled", 200)], outcome
+        assert booked_slots(ivy) == []
+        [credit] = credits_in(pack)
+        assert credit["state"] == "available"
+        assert credit["expires_at"][:10] == (NOW + timedelta(days=54)).date().isoformat()
+
+
 def largest_requests():
     (cy_id, cy), (_, vi) = enroll("\U0001f393" * 100, "student"), enroll("Vi", "tutor")
     packs = [issue(cy_id, 1000, 36_524 - i) for i in range(100)]
@@ -180,6 +235,8 @@ def largest_requests():
     assert [lesson["credit_id"] for lesson in course["bookings"]] == soonest
     canceled = call(vi, "POST", f"/courses/{course['id']}/cancel", {})
     assert outcomes(canceled["bookings"]) == {"canceled_by_tutor": 52}
+    moved = call(cy, "POST", f"/bookings/{booking['id']}/move", {"slot_id": offer(vi, 24 * 729, minutes=480)})
+    assert moved["credit_id"] == booking["credit_id"]
 
 
 with running(copies=2):
@@ -192,4 +249,6 @@ with running(copies=2):
     race_courses(share_a_slot=True)
     race_courses(share_a_slot=False)
     race_a_course_against_a_withdrawal_and_a_cancellation()
+    race_moves()
+    race_a_move_against_a_withdrawal_and_a_cancellation()
     largest_requests()
