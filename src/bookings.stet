@@ -239,6 +239,50 @@ pub fn cancel_at(edit tx: Tx, party: Party, id: Int, now: Moment) -> Booking {
 
 // It's one transaction, so the old lesson is only given up if the new one is booked.
 fn move(student: Student, edit tx: Tx, id: Int, new: NewBooking) -> Created<Booking> {
+  // It cancels the caller's lesson that was asked for, which is booked and at least a day away.
+  // That never forfeits its credit, or changes when it expires.
+  claim before save_cancellation(_, by, booking, canceled, credit, credit_after) {
+    by.side == :student
+      and by.id == student.id
+      and last find_paid(_, by, id) returned (booking, credit)
+      and last Clock.now returned now
+      and booking.status == :booked
+      and booking.starts_at - now >= 24h
+      and canceled == Booking { ..booking, status: :canceled_with_notice, canceled_at: now }
+      and credit_after == credit
+  }
+
+  // Only then does it book the slot that was asked for, with the same tutor and in the same course.
+  claim before save_booking(_, payer, slot, _, booked_at, course_id) {
+    payer.id == student.id
+      and last find_offered(id: new.slot_id) returned some(slot)
+      and last Clock.now returned booked_at
+      and last obstacle(_, student, slot, booked_at) returned none
+      and booked_at < slot.starts_at
+      and any save_cancellation(booking: booking) returned _ {
+        slot.tutor_id == booking.tutor_id and course_id == booking.course.value.course_id
+      }
+  }
+
+  // Its credit is chosen from the lesson's own, and those that were found for the caller.
+  claim before save_booking(_, _, slot, credit, booked_at, _) {
+    last find_paid(id: id) returned (_, own)
+      and last packs.credits_to_choose_from(_, student, booked_at, 1) returned unused
+      and last rules.credit_for_move(own, unused, slot.starts_at) returned some(credit)
+  }
+
+  // It only succeeds with one of each saved, and the reply is the new booking.
+  claim if succeeds {
+    save_cancellation.calls.size == 1
+      and save_booking.calls.size == 1
+      and save_booking returned result.value
+  }
+
+  // A refusal comes before either is saved, and has a reason.
+  claim succeeds
+    or save_booking failed
+    or (save_cancellation never called and has_reason_not_to_move(student, id, new.slot_id))
+
   now = Clock.now()
   (booking, own) = find_paid(edit tx, student.as_party(), id)
   after = rules.move(as_lesson(booking, own), now) catch why { fail lesson_refusal(why) }
@@ -256,6 +300,25 @@ fn move(student: Student, edit tx: Tx, id: Int, new: NewBooking) -> Created<Book
   canceled = Booking { ..booking, status: after.status, canceled_at: now }
   save_cancellation(edit tx, student.as_party(), booking, canceled, own, credit_after: own)
   Created(save_booking(edit tx, student, slot, credit, now, booking.course.value.course_id))
+}
+
+spec fn has_reason_not_to_move(student: Student, id: Int, slot_id: Int) -> Bool {
+  find_paid(id: id) failed
+    or has_lookup_failed()
+    or find_offered(id: slot_id) returned none
+    or (last find_paid(id: id) returned (booking, own)
+      and last Clock.now returned now
+      and (booking.status != :booked
+        or booking.starts_at - now < 24h
+        or (last find_offered(id: slot_id) returned some(slot)
+          and (slot.tutor_id != booking.tutor_id or is_closed_to(student, own, slot, now)))))
+}
+
+spec fn is_closed_to(student: Student, own: rules.Credit, slot: Slot, now: Moment) -> Bool {
+  obstacle(_, student, slot, now) returned some(_)
+    or (last packs.credits_to_choose_from(_, student, now, 1) returned unused
+      and own.expires_at <= slot.starts_at
+      and unused.all(credit => credit.expires_at <= slot.starts_at))
 }
 
 fn as_lesson(booking: Booking, credit: rules.Credit) -> rules.Lesson {

@@ -22,6 +22,24 @@ pub fn credit_for(unused: [Credit], lesson_starts_at: Moment) -> Credit? {
 // Chooses which credit pays for a lesson once it's moved. It keeps its own, unless that would break
 // the rule that a booking takes the soonest-expiring credit that's valid.
 pub fn credit_for_move(own: Credit, unused: [Credit], lesson_starts_at: Moment) -> Credit? {
+  // A student needs no spare credit, and is only turned away if all of theirs will have expired.
+  claim (result is none)
+    == (own.expires_at <= lesson_starts_at
+      and unused.all(credit => credit.expires_at <= lesson_starts_at))
+
+  // As for any booking, no credit that could have paid is left to expire before the one that did.
+  claim if result is some(chosen) {
+    (chosen == own or unused.has(chosen))
+      and lesson_starts_at < chosen.expires_at
+      and not (lesson_starts_at < own.expires_at < chosen.expires_at)
+      and not unused.any(credit => lesson_starts_at < credit.expires_at < chosen.expires_at)
+  }
+
+  // The lesson's own credit carries over whenever that allows, even in a tie.
+  claim if lesson_starts_at < own.expires_at {
+    result == own or unused.any(credit => lesson_starts_at < credit.expires_at < own.expires_at)
+  }
+
   other = credit_for(unused, lesson_starts_at)
   if own.expires_at <= lesson_starts_at { return other }
   if other is some(credit) and credit.expires_at < own.expires_at { other } else { own }
@@ -155,6 +173,9 @@ pub fn cancel(lesson: Lesson, by: Side, now: Moment) -> Lesson {
 
 // Returns the old lesson as it is after its student has moved it to another time.
 pub fn move(lesson: Lesson, now: Moment) -> Lesson {
+  claim succeeds == (lesson.status == :booked and lesson.starts_at - now >= 24h)
+  claim if succeeds { result == Lesson { ..lesson, status: :canceled_with_notice } }
+
   after = cancel(lesson, :student, now)
   if after.status == :canceled_late { fail Refusal.too_late }
   after
