@@ -2,6 +2,7 @@
 
 ## Open questions about the spec
 - **Should a moved lesson keep its credit even where that breaks rule 2?** The ticket on moves says that the credit carries over, but SPEC.md says that a booking always takes the soonest-expiring one that's valid. Where they clash, rule 2 is kept. So if another unused credit expires sooner and is valid at the new time, or the lesson's own has expired by then, the move takes the soonest-expiring valid credit, and the lesson's own goes back to its pack unchanged. If none is valid, it gets `no_credit`. The alternative is to exempt moves from rule 2, and refuse any that the lesson's own credit can't pay for.
+- **Should there be a limit on how often a course's lessons are moved?** There's none but the quota, and a course's reply has every booking that its moves have made. At some 300,000, which is two months of one student's whole quota, that outgrows a request's CPU limit, and showing or canceling the course can get 500. Its lessons can still be listed by `GET /bookings?course_id=`, and moved or canceled singly. The alternatives are a limit on moves, or pages in a course's reply.
 
 ## Rules that must always hold
 1. No credit is spent twice, and no lesson is booked without one of the student's own credits.

@@ -6,6 +6,7 @@ An HTTP service on Postgres, where students book tutors with lesson credits that
 - Tutors offer slots. Booking one takes the student's soonest-expiring credit that's still valid when the lesson starts.
 - A student who cancels **at least 24 hours** ahead gets the credit back, in its own pack and with its expiration unchanged. Any later, it's forfeited. Either way the slot reopens.
 - If the tutor cancels, the credit comes back with **14 days** added to its expiration, and the slot is withdrawn. The rest of the pack isn't extended.
+- With the same 24 hours' notice, a student can **move** a lesson to another of its tutor's slots, in one step. Its credit carries over, unless that has expired by the new time, or an unused one that's valid then expires sooner. In those cases the move takes the soonest-expiring valid credit, like any booking, and gives the old one back.
 - A tutor can offer a **term** of weekly slots, and a student can preview and book several slots as a **course**. Each is saved whole or not at all, and a course's lessons follow the same rules as single ones.
 
 ## Running it
@@ -51,9 +52,10 @@ If it's called by a domain name, list that in `HOSTS`. Then, with curl, jq and G
 | `POST /bookings` | student | Books `{slot_id}` |
 | `GET /bookings?student_id=&tutor_id=&course_id=&from=`, `GET /bookings/:id` | either side, admin | Shows bookings, with their `course_id`, which is null for a single one, and their status: `booked`, `canceled_with_notice`, `canceled_late` or `canceled_by_tutor` |
 | `POST /bookings/:id/cancel` | either side | Cancels a lesson that hasn't started |
+| `POST /bookings/:id/move` | its student | Moves a lesson to `{slot_id}`. The old booking becomes `canceled_with_notice`, and the reply is a new one, with the same `course_id` |
 | `POST /courses` | student | Books `{slot_ids}`, which are 1 to 52 of one tutor's slots, in order of start. It replies with `{id, student_id, tutor_id, bookings}` |
 | `POST /courses/preview` | student | Takes the same, and saves nothing. Each of its `{lessons}` has the `pack_id` and `credit_id` that would pay, or else a `problem` |
-| `GET /courses/:id` | either side, admin | Shows a course, with its canceled lessons too |
+| `GET /courses/:id` | either side, admin | Shows a course, with its canceled and moved lessons too, soonest first and then in the order they were made |
 | `POST /courses/:id/cancel` | either side | Cancels the lessons that are still to come. `{from, until}` are optional, and limit that to those that start at or after `from` and before `until` |
 | `GET /reports/expiring-credits?within_days=14` | admin | Lists the students whose unused credits expire within that time, most urgent first, each with the tutor they last booked |
 | `GET /healthz` | anyone | Says that the server is up |
@@ -62,7 +64,7 @@ A term's `first` is a local date and time, such as `2027-03-02T16:00`, in an IAN
 
 Other times are RFC 3339, and every query parameter is optional. A list is `{items, next}`, with up to 100 items or `limit`. Pass `next` as `after` for the following page. To retry a write safely, send it with an `Idempotency-Key` header.
 
-A refusal is `{error}`. The school's own also have a `code`: `bad_expiry`, `bad_start`, `bad_zone`, `bad_skip` or `mixed_tutors` with a 400, and `no_credit`, `slot_taken`, `student_busy`, `tutor_busy`, `started`, `already_canceled` or `nothing_to_cancel` with a 409. A term or a course gets the refusal of its earliest slot that has one. NOTES.md has the limits and the open questions.
+A refusal is `{error}`. The school's own also have a `code`: `bad_expiry`, `bad_start`, `bad_zone`, `bad_skip` or `mixed_tutors` with a 400, and `no_credit`, `slot_taken`, `student_busy`, `tutor_busy`, `started`, `already_canceled`, `too_late` or `nothing_to_cancel` with a 409. A term or a course gets the refusal of its earliest slot that has one. A move is refused first for its lesson (404, `already_canceled`, `started`, `too_late`), then for a missing slot or `mixed_tutors`, and then as any booking is. NOTES.md has the limits and the open questions.
 
 ## What's proved and what's tested
 
@@ -88,7 +90,16 @@ The numbers are those of the rules in NOTES.md.
 
 That a refusal or a failure undoes the earlier saves is up to the transaction, and is only tested. So are the order of a course's slots, which problems other than `no_credit` they have, which of two credits that tie is first, and that booking just the lessons that a preview allows takes the credits that it showed.
 
-**Proved of callers** (6, 8), in src/main.stet: a booking, a course, a cancellation, an offer or a withdrawal is only saved after the function that checks the caller's token has passed in the same transaction, and it's saved as the person and in the role that this returned. The check itself is only tested.
+**Proved of moving** (2, 12, 13), in src/rules.stet and src/bookings.stet:
+- A move only succeeds once it has saved one cancellation and one booking, and the reply is that booking. Unless saving the booking fails, a move that's refused has saved neither.
+- The cancellation is of the lesson that was found for the caller, which is booked and at least 24 hours away. It's saved as `canceled_with_notice`, with its credit unchanged.
+- The booking is for the caller and the slot that they asked for, which hasn't started, and has the old one's tutor and course.
+- It takes the soonest-expiring valid credit, of the lesson's own and those that were found for that student. That's the lesson's own whenever it's valid and no valid one expires sooner.
+- Once a request reaches the handler, it's only refused if a statement fails, the lesson isn't found, isn't booked or is under 24 hours away, the slot isn't on offer or is another tutor's, the checks of any booking find something in its way, or none of those credits is valid.
+
+That a move stays whole through races and failures is up to the transaction, and is only tested. So are the refusals' codes and their order.
+
+**Proved of callers** (6, 8), in src/main.stet: a booking, a move, a course, a cancellation, an offer or a withdrawal is only saved after the function that checks the caller's token has passed in the same transaction, and it's saved as the person and in the role that this returned. The check itself is only tested.
 
 **Where the proofs stop:** they can't see into SQL. "Found" means what a lookup returned, and "saved" means passed to the function that has the statement. That those statements read and write the right rows is checked by the database or tested, as below. The proofs also trust sign-in and the clock, and don't rule out a panic or a failed commit. A cancellation's statements are sent with the next read or the commit, so that includes their failure.
 
@@ -96,12 +107,12 @@ That a refusal or a failure undoes the earlier saves is up to the transaction, a
 
 **Checked by the database at each commit,** and not proved. src/database.tests tries to break each of these:
 - No credit is spent twice, or spent again once it's forfeited. A booking has one of its student's own credits, which is valid when the lesson starts (1).
-- A new booking has the soonest-expiring of all the student's credits that are unused and valid, and the oldest of those that tie (2).
-- A booking begins as booked, and is never deleted, or moved to another credit or slot. Its cancellation is final, and is dated before the lesson. A student's is late exactly if that date gives under 24 hours' notice (1, 3).
+- A new booking has the soonest-expiring of all the student's credits that are unused and valid, and the oldest of those that tie (2). The one exception is that a tie may go to a moved lesson's own credit.
+- A booking begins as booked, and is never deleted, or given another credit or slot. Its cancellation is final, and is dated before the lesson. A student's is late exactly if that date gives under 24 hours' notice (1, 3).
 - A credit's expiration is always its pack's, plus 14 days for each of its lessons that a tutor canceled. A credit never changes pack or is deleted, and a pack's student and dates never change (3, 4).
 - Nobody has two lessons at once, and no slot is both booked and withdrawn (5).
 - A course's lessons all have its student and its tutor, and a booking never joins or leaves a course.
 
 The database takes the server's word for who canceled and when, and doesn't stop someone who can truncate or alter its tables. Nor does it stop a credit from being added to a pack that's already issued, which no route does.
 
-**Only tested:** sign-in and who may see, cancel or issue what (6), the report (7), that a replaced token is refused (8), the quota, what it counts and that it never stops a cancellation or a preview, the lists and the credits' states that they show, and that the lookups give no reason to refuse a valid request. The tests compare the server with a plain model of the school, try every route as every role, retry through crashes and lost replies, race two real copies of it on one database, and time its reads among 20,000 students and 300,000 bookings. They also play scenes with and without a secret, to see that no reply gives away a student's other pack or who booked a slot. But ids count up, so their gaps show how many accounts, packs, credits, bookings and courses the school has, and how large a pack is.
+**Only tested:** sign-in and who may see, cancel, move or issue what (6), the report (7), that a replaced token is refused (8), the quota, what it counts and that it never stops a cancellation or a preview, the lists and the credits' states that they show, and that the lookups give no reason to refuse a valid request. The tests compare the server with a plain model of the school, try every route as every role, retry through crashes and lost replies, race two real copies of it on one database, and time its reads among 20,000 students and 300,000 bookings. They also play scenes with and without a secret, to see that no reply gives away a student's other pack or who booked a slot. But ids count up, so their gaps show how many accounts, packs, credits, bookings and courses the school has, and how large a pack is.
