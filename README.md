@@ -68,40 +68,49 @@ A refusal is `{error}`. The school's own also have a `code`: `bad_expiry`, `bad_
 
 ## What's proved and what's tested
 
-The numbers are those of the rules in NOTES.md.
+The numbers point to the rules in NOTES.md. Only the parts of them that are listed here are proved.
+
+**Where all the proofs stop:**
+- They can't see into SQL. Below, "found" means what a lookup returned, and "saved" means handed to the function that writes it. That the right rows are read and written is checked by the database or tested.
+- They begin once a request has been let in and read. They trust sign-in and the clock.
+- Any request can still fail from a panic, the CPU limit or a database error.
+- That a term, a course or a move stays whole through races and failures (9, 12) is up to its transaction, and is only tested.
+- The status and code that a refusal is sent with are only tested.
 
 **Proved of a single booking** (1, 2), in src/rules.stet and src/bookings.stet:
 - A request saves one booking at most, for the caller and the slot that they asked for, and only before it starts. The reply is the saved booking.
 - It takes the soonest-expiring credit that's valid when the lesson starts, of those that were found for that student.
-- Once a student's request reaches the handler, it's only turned away if a lookup or the save fails, the slot isn't on offer, has started or is taken, they have another lesson then, or none of those credits is valid.
+- It's only refused if the slot isn't on offer, has started or is taken, if the student has another lesson then, or if none of those credits is valid.
 
 **Proved of canceling** (3, 4), in the same files:
-- Once a request reaches the handler, and the lesson that it names is found for the caller, it's canceled exactly if it's still booked and hasn't started.
+- A lesson that's found for the caller is canceled exactly if it's still booked and hasn't started.
 - A student's cancellation counts as late exactly if it gives under 24 hours' notice, and leaves the credit's expiration alone. A tutor's is never late, and adds exactly 14 days to any expiration before the year 10000.
 - No cancellation shortens a credit's life, and a credit that was valid for the lesson hasn't expired when it's canceled.
 - That outcome is what's saved, once, for the booking that was asked for and the credit that was found with it. The reply is the saved booking. The slot is withdrawn exactly if the tutor cancels.
 
-**Proved of terms and courses** (9, 10, 11), in src/slots.stet, src/rules.stet and src/courses.stet:
-- A term only succeeds if it has saved as many slots as it has weeks that aren't skipped. The slots' times are only tested.
-- Booking and previewing get their plan from the same function. It goes through the slots in the order that they were found, and gives each the soonest-expiring valid credit that no earlier one took, of those that were found for that student. No credit pays for two lessons, and a lesson only gets `no_credit` if none is left that's valid. A lesson that has another problem takes no credit.
-- Nothing of a course is saved unless that plan pays for every lesson, and then each is saved with the plan's credit. It only succeeds once all of them are. Apart from its list of slots or a failed statement, it's only refused for the plan's first problem.
-- A preview shows that plan, lesson by lesson.
-- Canceling a course passes each of the lessons that were found and asked for, and no other, to the function that cancels a single one, all as the caller and at one instant. It's only refused if the course isn't found, there's no such lesson, or that function fails.
+That the credit can then be used again, unless the cancellation was late, is only tested. So is that a student's canceled slot reopens.
 
-That a refusal or a failure undoes the earlier saves is up to the transaction, and is only tested. So are the order of a course's slots, which problems other than `no_credit` they have, which of two credits that tie is first, and that booking just the lessons that a preview allows takes the credits that it showed.
+**Proved of terms and courses** (9, 10, 11), in src/slots.stet, src/rules.stet and src/courses.stet:
+- A term only succeeds if it has saved as many slots as it has weeks that aren't skipped.
+- A course is planned lesson by lesson. Each takes the soonest-expiring valid credit that's left, of those that were found for that student, so no credit pays for two. A lesson only gets `no_credit` if no valid one is left, and one that has another problem takes no credit.
+- A preview shows the plan that booking would follow.
+- Nothing of a course is saved unless the plan pays for every lesson. Each is then saved with the plan's credit, and the course only succeeds once all of them are.
+- Canceling a course cancels each lesson that was found and asked for, and no other, as if the caller had canceled them singly at one instant. It's only refused if the course isn't found, there's no such lesson, or canceling one fails.
+
+These are only tested:
+- That a valid term, course or preview is accepted.
+- The times of a term's slots, and that a course is planned soonest first.
+- Which problems other than `no_credit` a lesson has, and which of two credits that tie is taken first.
+- That booking just the lessons that a preview allows takes the credits that it showed.
 
 **Proved of moving** (2, 12, 13), in src/rules.stet and src/bookings.stet:
 - A move only succeeds once it has saved one cancellation and one booking, and the reply is that booking. Unless saving the booking fails, a move that's refused has saved neither.
 - The cancellation is of the lesson that was found for the caller, which is booked and at least 24 hours away. It's saved as `canceled_with_notice`, with its credit unchanged.
 - The booking is for the caller and the slot that they asked for, which hasn't started, and has the old one's tutor and course.
 - It takes the soonest-expiring valid credit, of the lesson's own and those that were found for that student. That's the lesson's own whenever it's valid and no valid one expires sooner.
-- Once a request reaches the handler, it's only refused if a statement fails, the lesson isn't found, isn't booked or is under 24 hours away, the slot isn't on offer or is another tutor's, the checks of any booking find something in its way, or none of those credits is valid.
+- It's only refused because of the lesson (not found, not booked or under 24 hours away), because of the slot (not on offer, another tutor's, or ruled out by the checks of any booking), or because none of those credits is valid. The order of those refusals is only tested.
 
-That a move stays whole through races and failures is up to the transaction, and is only tested. So are the refusals' codes and their order.
-
-**Proved of callers** (6, 8), in src/main.stet: a booking, a move, a course, a cancellation, an offer or a withdrawal is only saved after the function that checks the caller's token has passed in the same transaction, and it's saved as the person and in the role that this returned. The check itself is only tested.
-
-**Where the proofs stop:** they can't see into SQL. "Found" means what a lookup returned, and "saved" means passed to the function that has the statement. That those statements read and write the right rows is checked by the database or tested, as below. The proofs also trust sign-in and the clock, and don't rule out a panic or a failed commit. A cancellation's statements are sent with the next read or the commit, so that includes their failure.
+**Proved of callers** (6, 8), in src/main.stet: a booking, a move, a course, a cancellation, an offer or a withdrawal is only saved once the caller's token has passed a check in the same transaction. It's saved as the person that the check found, and in their role. The check itself is only tested.
 
 **Checked by the compiler:** only the functions that src/main.stet lists write to the school's tables, and only the proved handlers reach the ones that save a booking or a cancellation. A preview can't write (11). Statements can only take their tables from src/access.stet. A route that writes can't take the caller that skips the token's second check.
 
