@@ -62,6 +62,17 @@ pub fn in_january(scene: fn()) {
   })
 }
 
+// Runs a scene in January, in which Tom offers slots 1, 2 and 3 at 16:00 on the 12th, the 19th and
+// the 26th, and Ann has pack 1, whose three credits expire on June 1.
+pub fn with_ann_and_tom(scene: fn(Person, Person)) {
+  in_january(() => {
+    (ann, tom) = (student("Ann"), tutor("Tom"))
+    for day in [12, 19, 26] { _ = tom.offer(utc("01-{day}T16:00")) }
+    _ = ann.buy(3, utc("06-01T00:00"))
+    scene(ann, tom)
+  })
+}
+
 pub fn skip_to(moment: Moment) { scenarios.wait(moment - Clock.now(), jumps: 1) }
 
 pub fn post_pack(client: TestClient, student_id: Int, size: Int, expires_at: Moment) -> Reply {
