@@ -1,6 +1,7 @@
 // Which instant a cancellation or a move is judged at, when the caller or the service is slow.
 import keys
 import tasks
+import time
 import server/db
 import server/scenarios { Reply, TestClient }
 import server/test_db
@@ -24,16 +25,22 @@ table Action    | path: Str            | body: Str       | success: Int {
 
 fn Action.send(self, client: TestClient) -> Reply { client.post(@path, @body) }
 
+// Canceling a lesson needs no body, but a caller can send one anyway to hold the request open.
+fn Action.send_over(self, client: TestClient, span: Duration) -> Reply {
+  if span == 0s { return @send(client) }
+  client.with_slow_body(span).post(@path, @body.pad_end(2))
+}
+
 type Stage = at_sign_in | after_sign_in
 
 // Makes the request while the database is held up, for that long from now.
-fn held_up(stage: Stage, time: Duration, request: concurrent fn() -> Reply) -> Reply {
-  tasks.all(() => lock_table(stage, time), request).1
+fn held_up(stage: Stage, span: Duration, request: concurrent fn() -> Reply) -> Reply {
+  tasks.all(() => lock_table(stage, span), request).1
 }
 
 // It keeps asking for the lock, since a transaction that's idle is rolled back.
-fn lock_table(stage: Stage, time: Duration) {
-  until = Clock.now() + time
+fn lock_table(stage: Stage, span: Duration) {
+  until = Clock.now() + span
   with db.Pool = db.new_pool(), db.Db = test_db.of_scene() {
     db.transaction_no_retry(
       tx => while Clock.now() < until {
@@ -60,5 +67,66 @@ test "a request with enough notice isn't made late by a database that's held up"
     expect lesson.text_at("canceled_at").starts_with("2027-01-11T15:59:58")
     own = if action == :move { "spent" } else { "available" }
     expect credits_in(1) == "{own} 06-01, available 06-01, available 06-01"
+  })
+}
+
+test "a request whose body is sent after the deadline is late, though its headers weren't" {
+  with_lesson((ann, _) => {
+    action = each(Action.all)
+    skip_to(utc("01-11T16:00") - 2s)
+    reply = action.send_over(ann.client, 4s)
+    if action == :move {
+      expect reply.text_at("code") == "too_late" and credits_in(1).starts_with("spent")
+    } else {
+      expect reply.contains("canceled_late") and credits_in(1).starts_with("forfeited")
+    }
+  })
+}
+
+// The library signs a caller in again after 3 seconds, and gives up on a request after 30.
+type Seconds = Int where 0 <= it <= 25
+
+test "a request is judged when its last byte arrives, however long it or the service takes" (
+  action: Action,
+  by_tutor: Bool,
+  sending: Seconds,
+  stage: Stage,
+  held: Seconds,
+) {
+  with_lesson((ann, tom) => {
+    (caller, deadline, status) = if by_tutor and action != :move {
+      (tom, utc("01-12T16:00"), "canceled_by_tutor")
+    } else {
+      (ann, utc("01-11T16:00"), "canceled_with_notice")
+    }
+
+    skip_to(deadline - 1s * sending - 500ms)
+    reply = held_up(stage, 1s * held, () => action.send_over(caller.client, 1s * sending))
+    expect reply.status() == action.success
+    lesson = admin().get("/bookings/1")
+    expect lesson.text_at("status") == status
+    expect time.parse(lesson.text_at("canceled_at")) is some(at)
+      and deadline - 500ms <= at < deadline - 400ms
+  })
+}
+
+test "a request isn't made late by waiting behind more than the server will run at once" {
+  set_time_limit(120s)
+  with_lesson((ann, tom) => {
+    action = each(Action.all)
+    skip_to(utc("01-11T16:00") - 2s)
+    reply = held_up(each(Stage.all), 4s, () => {
+      crowd_and_ann = tasks.all(
+        () => tasks.map_index(700, _ => tom.client.get("/bookings").status()),
+        () => {
+          _ = tasks.sleep(1s)
+          action.send(ann.client)
+        },
+      )
+      crowd_and_ann.1
+    })
+
+    expect reply.status() == action.success
+    expect admin().get("/bookings/1").text_at("canceled_at").starts_with("2027-01-11T15:59:59")
   })
 }
