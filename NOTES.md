@@ -18,6 +18,7 @@
 11. A preview changes nothing, and tells me what booking would do.
 12. A move happens whole or not at all. It never leaves me with both lessons or with neither, whatever else happens at the same time.
 13. A move never forfeits a credit, or changes when one expires.
+14. If my whole request reaches the service with 24 hours' notice, its own delay never makes my cancellation or my move late.
 
 ## Other rules
 - An expiration is an instant that the administrator gives. A credit is valid for a lesson that starts before it, even if the lesson ends after it.

@@ -7,6 +7,7 @@ An HTTP service on Postgres, where students book tutors with lesson credits that
 - A student who cancels **at least 24 hours** ahead gets the credit back, in its own pack and with its expiration unchanged. Any later, it's forfeited. Either way the slot reopens.
 - If the tutor cancels, the credit comes back with **14 days** added to its expiration, and the slot is withdrawn. The rest of the pack isn't extended.
 - With the same 24 hours' notice, a student can **move** a lesson to another of its tutor's slots, in one step. Its credit carries over, unless that has expired by the new time, or an unused one that's valid then expires sooner. In those cases the move takes the soonest-expiring valid credit, like any booking, and gives the old one back.
+- A cancellation or a move is judged at the instant that its **whole request reached the service**, which is shown as `canceled_at`. The time that it takes to send counts against the caller, and the service's own delay doesn't.
 - A tutor can offer a **term** of weekly slots, and a student can preview and book several slots as a **course**. Each is saved whole or not at all, and a course's lessons follow the same rules as single ones.
 
 ## Running it

@@ -25,8 +25,8 @@ pub type Admin = Staff<Identity>
 
 pub type Who = student(Int) | tutor(Int) | admin
 
-// Who signed in, and with which stored token.
-pub type Identity { who: Who, token_hash: [u8; 32]? }
+// Who signed in, and with which stored token. Only a request that `is_timed` has `arrived_at`.
+pub type Identity { who: Who, token_hash: [u8; 32]?, arrived_at: Moment? }
 
 // The quota and the stored replies go by this, so they outlast a token.
 fn account_key(identity: Identity) -> Text {
@@ -38,15 +38,32 @@ fn account_key(identity: Identity) -> Text {
 
 data TokenOwner is Row { id: Int, role: Role }
 
+// A cancellation or a move is judged at the instant that all of it has arrived.
+fn is_timed(request: http.Request) -> Bool {
+  request.path.ends_with("/cancel") or request.path.ends_with("/move")
+}
+
+fn arrival(identity: Identity) -> Moment {
+  identity.arrived_at else panic("`is_timed` covers each route that takes a Party or a Mover")
+}
+
 // The administrator has no account, and their token is a setting. Every other token is stored, as
 // its hash.
 pub fn sign_in(request: http.SignInRequest, admin_token: keys.Key) -> auth.SignIn<Identity> {
+  // The clock is read after any wait for the caller, and before any wait for the database.
+  // Returning `:down` here has the library read the body, and then call this again.
+  var arrived_at: Moment? = none
+  if is_timed(request.without_body()) {
+    if request.with_body() is none { return :down }
+    arrived_at = Clock.now()
+  }
+
   proof = auth.verify_key("ADMIN_TOKEN", request.bearer(), admin_token) catch e {
     return auth.key_unavailable(e)
   }
 
   if proof is not none {
-    admin = Identity { who: :admin, token_hash: none }
+    admin = Identity { who: :admin, token_hash: none, arrived_at }
     return auth.by_proof_lookup_with_id(proof, _ => :found(admin, Int(Role.admin)), account_key)
   }
 
@@ -58,11 +75,11 @@ pub fn sign_in(request: http.SignInRequest, admin_token: keys.Key) -> auth.SignI
       :admin => panic("the account table only has students and tutors")
     }
 
-    :found(Identity { who, token_hash: hash }, Int(owner.role))
+    :found(Identity { who, token_hash: hash, arrived_at }, Int(owner.role))
   }, account_key)
 }
 
-// A request signs in before its body arrives, and its token may have been replaced since. So a
+// A token may be replaced after sign-in, while its request waits for its body or its turn. So a
 // write asks again, in its own transaction. The row isn't locked, or a flood of requests with a
 // stolen token could hold up its replacement.
 fn still_signed_in(edit tx: Tx, identity: Identity) -> Who {
@@ -109,6 +126,22 @@ pub Student is quota.Charged {
 
 pub fn Student.as_user(self) -> User { User { who: :student(@id) } }
 
+// A student who moves a lesson, and when their whole request arrived.
+pub check Mover { pub student: Student, pub arrived_at: Moment }
+
+pub Mover is verbs.Caller<Identity> {
+  checks = ["student"]
+
+  fn enter(by: SignedIn<Identity>, _request: http.Request) {
+    quota.charge_request(account_key(by.id))
+  }
+
+  fn admit(take by: SignedIn<Identity>, given: (), edit tx: Tx) -> Mover {
+    arrived_at = arrival(by.id)
+    Mover { student: Student.admit(by, given, edit tx), arrived_at }
+  }
+}
+
 // A student who asks what a booking would do. That saves nothing, so there's no quota on it.
 pub check Previewer { pub student: Student }
 
@@ -141,22 +174,25 @@ pub Tutor is quota.Charged {
   fn account(by: SignedIn<Identity>) -> Text { account_key(by.id) }
 }
 
-// A student or a tutor, as the side that cancels a lesson. There's no quota on that, since it adds
-// no booking or slot, and a student who had to wait could lose their credit.
-pub check Party { pub side: Side, pub id: Int }
+// A student or a tutor who cancels a lesson, and when their whole request arrived. There's no quota
+// on that, since it adds no booking or slot, and a student who had to wait could lose their credit.
+pub check Party { pub side: Side, pub id: Int, pub arrived_at: Moment }
 
 pub Party is verbs.Caller<Identity> {
   checks = ["student or tutor"]
   fn admit(take by: SignedIn<Identity>, _given: (), edit tx: Tx) -> Party {
+    arrived_at = arrival(by.id)
     match still_signed_in(edit tx, by.id) {
-      :student(id) => Party { side: :student, id }
-      :tutor(id) => Party { side: :tutor, id }
+      :student(id) => Party { side: :student, id, arrived_at }
+      :tutor(id) => Party { side: :tutor, id, arrived_at }
       :admin => fail error.forbidden("Only a student or a tutor can do that.")
     }
   }
 }
 
-pub fn Student.as_party(self) -> Party { Party { side: :student, id: @id } }
+pub fn Mover.as_party(self) -> Party {
+  Party { side: :student, id: @student.id, arrived_at: @arrived_at }
+}
 
 pub fn Party.as_user(self) -> User {
   User { who: if @side == :student { :student(@id) } else { :tutor(@id) } }

@@ -8,7 +8,7 @@ import server/http { Created }
 import server/owned
 import server/row
 import server/verbs { Verbs }
-import ./access { Party, Student, User }
+import ./access { Mover, Party, Student, User }
 import ./packs
 import ./rules
 import ./slots { Slot }
@@ -172,15 +172,15 @@ fn list_bookings(user: User, filter: Filter, paging: owned.Wanted<100>) -> Page<
 }
 
 fn cancel(party: Party, edit tx: Tx, id: Int) -> Booking {
-  // It's canceled once, by the caller and at the time of the request, and nothing else refuses it.
+  // It's canceled once, by the caller and as of their request's arrival. Nothing else refuses it.
   claim before cancel_at(_, by, booking_id, now) {
-    by == party and booking_id == id and last Clock.now returned now
+    by == party and booking_id == id and now == party.arrived_at
   }
 
   claim cancel_at.calls.size <= 1
   claim if succeeds { cancel_at returned result } else { cancel_at failed }
 
-  cancel_at(edit tx, party, id, Clock.now())
+  cancel_at(edit tx, party, id, party.arrived_at)
 }
 
 pub fn cancel_at(edit tx: Tx, party: Party, id: Int, now: Moment) -> Booking {
@@ -238,26 +238,26 @@ pub fn cancel_at(edit tx: Tx, party: Party, id: Int, now: Moment) -> Booking {
 }
 
 // It's one transaction, so the old lesson is only given up if the new one is booked.
-fn move(student: Student, edit tx: Tx, id: Int, new: NewBooking) -> Created<Booking> {
-  // It cancels the caller's lesson that was asked for, which is booked and at least a day away.
-  // That never forfeits its credit, or changes when it expires.
+fn move(mover: Mover, edit tx: Tx, id: Int, new: NewBooking) -> Created<Booking> {
+  // It cancels the caller's lesson that was asked for, which is booked, and was at least a day away
+  // when their request arrived. That never forfeits its credit, or changes when it expires.
   claim before save_cancellation(_, by, booking, canceled, credit, credit_after) {
     by.side == :student
-      and by.id == student.id
+      and by.id == mover.student.id
       and last find_paid(_, by, id) returned (booking, credit)
-      and last Clock.now returned now
       and booking.status == :booked
-      and booking.starts_at - now >= 24h
-      and canceled == Booking { ..booking, status: :canceled_with_notice, canceled_at: now }
+      and booking.starts_at - mover.arrived_at >= 24h
+      and canceled
+        == Booking { ..booking, status: :canceled_with_notice, canceled_at: mover.arrived_at }
       and credit_after == credit
   }
 
   // Only then does it book the slot that was asked for, with the same tutor and in the same course.
   claim before save_booking(_, payer, slot, _, booked_at, course_id) {
-    payer.id == student.id
+    payer.id == mover.student.id
       and last find_offered(id: new.slot_id) returned some(slot)
-      and last Clock.now returned booked_at
-      and last obstacle(_, student, slot, booked_at) returned none
+      and booked_at == mover.arrived_at
+      and last obstacle(_, mover.student, slot, booked_at) returned none
       and booked_at < slot.starts_at
       and any save_cancellation(booking: booking) returned _ {
         slot.tutor_id == booking.tutor_id and course_id == booking.course.value.course_id
@@ -267,7 +267,7 @@ fn move(student: Student, edit tx: Tx, id: Int, new: NewBooking) -> Created<Book
   // Its credit is chosen from the lesson's own, and those that were found for the caller.
   claim before save_booking(_, _, slot, credit, booked_at, _) {
     last find_paid(id: id) returned (_, own)
-      and last packs.credits_to_choose_from(_, student, booked_at, 1) returned unused
+      and last packs.credits_to_choose_from(_, mover.student, booked_at, 1) returned unused
       and last rules.credit_for_move(own, unused, slot.starts_at) returned some(credit)
   }
 
@@ -281,10 +281,11 @@ fn move(student: Student, edit tx: Tx, id: Int, new: NewBooking) -> Created<Book
   // A refusal comes before either is saved, and has a reason.
   claim succeeds
     or save_booking failed
-    or (save_cancellation never called and has_reason_not_to_move(student, id, new.slot_id))
+    or (save_cancellation never called
+      and has_reason_not_to_move(mover.student, id, new.slot_id, mover.arrived_at))
 
-  now = Clock.now()
-  (booking, own) = find_paid(edit tx, student.as_party(), id)
+  (student, now) = (mover.student, mover.arrived_at)
+  (booking, own) = find_paid(edit tx, mover.as_party(), id)
   after = rules.move(as_lesson(booking, own), now) catch why { fail lesson_refusal(why) }
   slot =
     find_offered(edit tx, student, new.slot_id) else fail error.not_found("There's no such slot.")
@@ -298,16 +299,15 @@ fn move(student: Student, edit tx: Tx, id: Int, new: NewBooking) -> Created<Book
   credit = rules.credit_for_move(own, unused, slot.starts_at) else fail refusal(:no_credit)
 
   canceled = Booking { ..booking, status: after.status, canceled_at: now }
-  save_cancellation(edit tx, student.as_party(), booking, canceled, own, credit_after: own)
+  save_cancellation(edit tx, mover.as_party(), booking, canceled, own, credit_after: own)
   Created(save_booking(edit tx, student, slot, credit, now, booking.course.value.course_id))
 }
 
-spec fn has_reason_not_to_move(student: Student, id: Int, slot_id: Int) -> Bool {
+spec fn has_reason_not_to_move(student: Student, id: Int, slot_id: Int, now: Moment) -> Bool {
   find_paid(id: id) failed
     or has_lookup_failed()
     or find_offered(id: slot_id) returned none
     or (last find_paid(id: id) returned (booking, own)
-      and last Clock.now returned now
       and (booking.status != :booked
         or booking.starts_at - now < 24h
         or (last find_offered(id: slot_id) returned some(slot)

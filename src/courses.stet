@@ -203,11 +203,11 @@ fn Span.cancels(self, booking: Booking, now: Moment) -> Bool {
 }
 
 fn cancel(party: Party, edit tx: Tx, id: Int, span: Span) -> CourseDetails {
-  // Only the lessons that were asked for are canceled, all by the caller and at one instant.
-  claim Clock.now.calls.size <= 1
+  // Only the lessons that were asked for are canceled, by the caller and as of their request's
+  // arrival.
   claim before bookings.cancel_at(_, by, booking_id, at) {
     by == party
-      and last Clock.now returned at
+      and at == party.arrived_at
       and last show_course(id: id) returned course
       and any lesson in course.bookings {
         lesson.id == booking_id and is_asked_for(lesson, span, at)
@@ -216,11 +216,10 @@ fn cancel(party: Party, edit tx: Tx, id: Int, span: Span) -> CourseDetails {
 
   // None of them is left out, and the reply has the others as they were.
   claim if succeeds {
-    last Clock.now returned now
-      and last show_course(id: id) returned course
+    last show_course(id: id) returned course
       and result.bookings.size == course.bookings.size
       and every i in 0..course.bookings.size {
-        is_settled(course.bookings[i], result.bookings[i], span, now)
+        is_settled(course.bookings[i], result.bookings[i], span, party.arrived_at)
       }
   }
 
@@ -228,11 +227,10 @@ fn cancel(party: Party, edit tx: Tx, id: Int, span: Span) -> CourseDetails {
   claim succeeds
     or show_course(id: id) failed
     or bookings.cancel_at failed
-    or (last Clock.now returned now
-      and last show_course(id: id) returned course
-      and not course.bookings.any(lesson => is_asked_for(lesson, span, now)))
+    or (last show_course(id: id) returned course
+      and not course.bookings.any(lesson => is_asked_for(lesson, span, party.arrived_at)))
 
-  now = Clock.now()
+  now = party.arrived_at
   found = show_course(party.as_user(), edit tx, id)
   if not found.bookings.any(booking => span.cancels(booking, now)) {
     fail error.conflict(

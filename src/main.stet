@@ -79,7 +79,10 @@ fn main() {
     fail config.invalid("ADMIN_TOKEN", "it's under 16 bytes, so it could be guessed")
   }
 
-  http_config = http.Config { max_body: 65_536, staff_role: Int(Role.admin) }
+  // A request that queued before `sign_in` would be dated after its wait, so as many run at once as
+  // connections and memory allow. Don't lower `max_long_running` either, since it limits how many
+  // may wait for their bodies.
+  http_config = http.Config { max_body: 65_536, max_running: 100_000, staff_role: Int(Role.admin) }
 
   // Check the settings first, since a migration can't be undone.
   http_config.validate(host)

@@ -67,10 +67,10 @@ test "a move cancels the old lesson, and books the new one on the same credit" {
   })
 }
 
-// A request takes some 30 ms to reach its handler, so it's rules.tests that has the exact instant.
+// A scene can't skip to an exact instant, so it's rules.tests that has that.
 test "a lesson can be moved until 24 hours before it starts" {
   with_lesson(1, (ann, _, _) => {
-    skip_to(utc("01-11T16:00") - 100ms)
+    skip_to(utc("01-11T16:00") - 2ms)
     expect ann.move(lesson, b).status() == 201
     expect lessons_of(ann) == "{a} canceled_with_notice, {b} booked"
   })

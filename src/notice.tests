@@ -55,16 +55,22 @@ fn lock_table(stage: Stage, span: Duration) {
   }
 }
 
+// The simulated network takes a millisecond or so.
+fn is_canceled_at(lesson: Reply, sent_at: Moment) -> Bool {
+  time.parse(lesson.text_at("canceled_at")) is some(at) and sent_at <= at < sent_at + 10ms
+}
+
 test "a request with enough notice isn't made late by a database that's held up" {
   with_lesson((ann, _) => {
     (action, stage) = (each(Action.all), each(Stage.all))
     skip_to(utc("01-11T16:00") - 2s)
+    sent_at = Clock.now()
     expect held_up(stage, 4s, () => action.send(ann.client)).status() == action.success
     expect Clock.now() > utc("01-11T16:00")
 
     lesson = admin().get("/bookings/1")
     expect lesson.text_at("status") == "canceled_with_notice"
-    expect lesson.text_at("canceled_at").starts_with("2027-01-11T15:59:58")
+    expect is_canceled_at(lesson, sent_at)
     own = if action == :move { "spent" } else { "available" }
     expect credits_in(1) == "{own} 06-01, available 06-01, available 06-01"
   })
@@ -101,12 +107,12 @@ test "a request is judged when its last byte arrives, however long it or the ser
     }
 
     skip_to(deadline - 1s * sending - 500ms)
+    sent_at = Clock.now() + 1s * sending
     reply = held_up(stage, 1s * held, () => action.send_over(caller.client, 1s * sending))
     expect reply.status() == action.success
     lesson = admin().get("/bookings/1")
     expect lesson.text_at("status") == status
-    expect time.parse(lesson.text_at("canceled_at")) is some(at)
-      and deadline - 500ms <= at < deadline - 400ms
+    expect is_canceled_at(lesson, sent_at)
   })
 }
 
@@ -115,6 +121,7 @@ test "a request isn't made late by waiting behind more than the server will run 
   with_lesson((ann, tom) => {
     action = each(Action.all)
     skip_to(utc("01-11T16:00") - 2s)
+    sent_at = Clock.now() + 1s
     reply = held_up(each(Stage.all), 4s, () => {
       crowd_and_ann = tasks.all(
         () => tasks.map_index(700, _ => tom.client.get("/bookings").status()),
@@ -127,6 +134,31 @@ test "a request isn't made late by waiting behind more than the server will run 
     })
 
     expect reply.status() == action.success
-    expect admin().get("/bookings/1").text_at("canceled_at").starts_with("2027-01-11T15:59:59")
+    expect is_canceled_at(admin().get("/bookings/1"), sent_at)
+  })
+}
+
+// These sign in once their body has arrived, so a slow body doesn't reach the token's second check.
+test "a request that has signed in isn't saved if its token is replaced before its transaction" {
+  with_lesson((ann, tom) => {
+    action = each(Action.all)
+    reply = held_up(:after_sign_in, 2s, () => {
+      // Tom's requests take every connection that a transaction may use.
+      replies = tasks.map_index(22, i => {
+        if i < 20 { return tom.cancel(99) }
+        _ = tasks.sleep(500ms * (i - 19))
+        if i == 20 { return action.send(ann.client) }
+        with db.Pool = db.new_pool(), db.Db = test_db.of_scene() {
+          _ = db.execute("update account set token_hash = null where id = {ann.id}")
+        }
+
+        ann.client.get("/me")
+      })
+
+      replies[20]
+    })
+
+    expect reply.status() == 401 and reply.contains("replaced")
+    expect admin().get("/bookings/1").text_at("status") == "booked"
   })
 }

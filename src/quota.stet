@@ -33,6 +33,12 @@ pub trait Batch {
   readonly count(self) -> Int
 }
 
+// If thousands of batches ran at once, most would time out while they retried after conflicts.
+fn among_few<R>(f: fn() -> R fails error.Error) -> R {
+  slots.run_when_free("batches", () => 256, 30s, f)
+    else fail error.unavailable("Too many terms and courses are being saved.")
+}
+
 // Like `router.change`, whose handler can't reach the quota. The caller's `enter` charges for the
 // first row, and this for the rest.
 pub inline fn add_batch_route<W: Charged, B: Batch + Input, R: Json + Searchable + Owned>(
@@ -48,7 +54,7 @@ pub inline fn add_batch_route<W: Charged, B: Batch + Input, R: Json + Searchable
 
     // A body that can't be read is refused below, once the caller has been admitted.
     count = call.inputs<Inputs<B>>().body.count() catch _ { 1 }
-    in_turn(account, () => {
+    in_turn(account, () => among_few(() => {
       over_quota = refusal(account, count)
       response = verbs.change_once<http.Router<Identity>, W, Inputs<B>, Created<R>>(
         call,
@@ -66,7 +72,7 @@ pub inline fn add_batch_route<W: Charged, B: Batch + Input, R: Json + Searchable
       }
 
       response
-    })
+    }))
   })
 }
 

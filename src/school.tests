@@ -73,7 +73,8 @@ pub fn with_ann_and_tom(scene: fn(Person, Person)) {
   })
 }
 
-pub fn skip_to(moment: Moment) { scenarios.wait(moment - Clock.now(), jumps: 1) }
+// A wait is rounded down to a millisecond, so this adds one, and ends just after the moment.
+pub fn skip_to(moment: Moment) { scenarios.wait(moment - Clock.now() + 1ms, jumps: 1) }
 
 pub fn post_pack(client: TestClient, student_id: Int, size: Int, expires_at: Moment) -> Reply {
   client.post(
