@@ -10,6 +10,12 @@ An HTTP service on Postgres, where students book tutors with lesson credits that
 - A cancellation or a move is judged at the instant that its **whole request reached the service**, which is shown as `canceled_at`. The time that it takes to send counts against the caller, and the service's own delay doesn't.
 - A tutor can offer a **term** of weekly slots, and a student can preview and book several slots as a **course**. Each is saved whole or not at all, and a course's lessons follow the same rules as single ones.
 
+The service can't always tell when a request arrived:
+- While 64 or more requests are waiting to sign in, others may be queued unseen. So one that turns up as that crowd clears, or within a second after, is dated when the crowd formed. That favors the caller, by 30 seconds at most.
+- It doesn't see a request that's still in a proxy, or pipelined behind another on its connection. Nor does it while its process is paused or starved of CPU, or has run out of connections or memory. It has no earlier time to go by then.
+
+A request that it can't carry out in 30 seconds gets a 5xx. If that wasn't saved, a retry is judged at its own arrival.
+
 ## Running it
 
 Build it with `stet release`, which writes the program to out/. It needs Postgres 14 or later, and creates its own tables. Any number of copies can share the database.

@@ -11,6 +11,7 @@ import server/http { SignedIn, Staff }
 import server/row_ids { Id }
 import server/tables
 import server/verbs { NoDatabase }
+import ./arrival { SignIns }
 import ./quota
 import ./rules { Side }
 
@@ -43,7 +44,7 @@ fn is_timed(request: http.Request) -> Bool {
   request.path.ends_with("/cancel") or request.path.ends_with("/move")
 }
 
-fn arrival(identity: Identity) -> Moment {
+fn arrival_of(identity: Identity) -> Moment {
   identity.arrived_at else panic("`is_timed` covers each route that takes a Party or a Mover")
 }
 
@@ -55,9 +56,10 @@ pub fn sign_in(request: http.SignInRequest, admin_token: keys.Key) -> auth.SignI
   var arrived_at: Moment? = none
   if is_timed(request.without_body()) {
     if request.with_body() is none { return :down }
-    arrived_at = Clock.now()
+    arrived_at = SignIns.arrival(Clock.now())
   }
 
+  _counted = SignIns.begin(Clock.now())
   proof = auth.verify_key("ADMIN_TOKEN", request.bearer(), admin_token) catch e {
     return auth.key_unavailable(e)
   }
@@ -137,7 +139,7 @@ pub Mover is verbs.Caller<Identity> {
   }
 
   fn admit(take by: SignedIn<Identity>, given: (), edit tx: Tx) -> Mover {
-    arrived_at = arrival(by.id)
+    arrived_at = arrival_of(by.id)
     Mover { student: Student.admit(by, given, edit tx), arrived_at }
   }
 }
@@ -181,7 +183,7 @@ pub check Party { pub side: Side, pub id: Int, pub arrived_at: Moment }
 pub Party is verbs.Caller<Identity> {
   checks = ["student or tutor"]
   fn admit(take by: SignedIn<Identity>, _given: (), edit tx: Tx) -> Party {
-    arrived_at = arrival(by.id)
+    arrived_at = arrival_of(by.id)
     match still_signed_in(edit tx, by.id) {
       :student(id) => Party { side: :student, id, arrived_at }
       :tutor(id) => Party { side: :tutor, id, arrived_at }

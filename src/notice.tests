@@ -162,3 +162,25 @@ test "a request that has signed in isn't saved if its token is replaced before i
     expect admin().get("/bookings/1").text_at("status") == "booked"
   })
 }
+
+test "a crowd excuses no request that arrives late while it's still waiting, or after it has gone" {
+  set_time_limit(120s)
+  with_lesson((ann, tom) => {
+    delay = each(3s, 6s)
+    skip_to(utc("01-11T16:00") - 2s)
+    sent_at = Clock.now() + delay
+    _ = held_up(:at_sign_in, 4s, () => {
+      crowd_and_ann = tasks.all(
+        () => tasks.map_index(100, _ => tom.client.get("/me").status()),
+        () => {
+          _ = tasks.sleep(delay)
+          ann.cancel(1)
+        },
+      )
+      crowd_and_ann.1
+    })
+
+    lesson = admin().get("/bookings/1")
+    expect lesson.text_at("status") == "canceled_late" and is_canceled_at(lesson, sent_at)
+  })
+}
