@@ -274,6 +274,23 @@ test "a course isn't canceled by a request with a misspelled span, or with no bo
   })
 }
 
+test "a range that's sent in the query is refused, and cancels nothing" {
+  school.with_ann_and_tom((ann, tom) => {
+    expect ann.book_course([1, 2, 3]).status() == 201
+    for query in ["from=2027-01-20T00:00:00Z", "until=2027-01-20T00:00:00Z", "form=x"] {
+      for person in [ann, tom] {
+        refused = person.client.post("/courses/1/cancel?{query}", `{}`)
+        expect refused.status() == 400 and refused.text_at("code") == "bad_query"
+        expect refused.text_at("error").contains("body")
+      }
+    }
+
+    expect statuses(ann.client.get("/courses/1")) == "booked booked booked"
+    expect statuses(ann.cancel_course(1, from: utc("01-20T00:00")))
+      == "booked booked canceled_with_notice"
+  })
+}
+
 test "when both sides cancel a course at once, one of them cancels all of it" {
   with_course((ann, tom) => {
     sides = [ann, tom]
