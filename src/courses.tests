@@ -291,6 +291,39 @@ test "a range that's sent in the query is refused, and cancels nothing" {
   })
 }
 
+type Word = Text where it.size <= 20
+data Parameter { name: Word, value: Word? }
+type Parameters = List<Parameter> where 1 <= it.size <= 3
+
+fn Parameter.encoded(self) -> Text {
+  if @value is some(value) { return "{@name.percent_encode()}={value.percent_encode()}" }
+  if @name.is_empty() { "=" } else { @name.percent_encode() }
+}
+
+test "whatever a query has, and whatever is in the body, it stops a course's cancellation" (
+  query: Parameters,
+  by_tutor: Bool,
+) {
+  with_course((ann, tom) => {
+    client = if by_tutor { tom.client } else { ann.client }
+    path = "/courses/1/cancel?{query.map(parameter => parameter.encoded()).join("&")}"
+    for body in [`{}`, `{"from": "2027-03-20T00:00:00Z"}`, `{"form": 1}`, ""] {
+      refused = client.post(path, body)
+      expect refused.status() == 400 and refused.text_at("code") == "bad_query"
+    }
+
+    expect statuses(client.get("/courses/1")) == "booked booked booked booked"
+  })
+}
+
+test "other routes ignore unknown parameters, and a bare question mark isn't one" {
+  with_course((ann, _) => {
+    expect ann.client.get("/courses/1?form=x").status() == 200
+    expect ann.client.post("/bookings/1/cancel?form=x", "").status() == 200
+    expect ann.client.post("/courses/1/cancel?", `{}`).status() == 200
+  })
+}
+
 test "when both sides cancel a course at once, one of them cancels all of it" {
   with_course((ann, tom) => {
     sides = [ann, tom]
