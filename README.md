@@ -63,15 +63,15 @@ If it's called by a domain name, list that in `HOSTS`. Then, with curl, jq and G
 | `POST /courses` | student | Books `{slot_ids}`, which are 1 to 52 of one tutor's slots, in order of start. It replies with `{id, student_id, tutor_id, bookings}` |
 | `POST /courses/preview` | student | Takes the same, and saves nothing. Each of its `{lessons}` has the `pack_id` and `credit_id` that would pay, or else a `problem` |
 | `GET /courses/:id` | either side, admin | Shows a course, with its canceled and moved lessons too, soonest first and then in the order they were made |
-| `POST /courses/:id/cancel` | either side | Cancels the lessons that are still to come. `{from, until}` are optional, and limit that to those that start at or after `from` and before `until` |
+| `POST /courses/:id/cancel` | either side | Cancels the lessons that are still to come. The body's `{from, until}` are optional, and limit that to those that start at or after `from` and before `until`. Any query parameter gets `bad_query` |
 | `GET /reports/expiring-credits?within_days=14` | admin | Lists the students whose unused credits expire within that time, most urgent first, each with the tutor they last booked |
 | `GET /healthz` | anyone | Says that the server is up |
 
 A term's `first` is a local date and time, such as `2027-03-02T16:00`, in an IANA `zone` such as `America/New_York`. It has a slot at that local time for 1 to 52 `weeks`, except on the dates in the optional list `skip`. A time that occurs twice means the earlier, and one that the clocks jump over moves later by the jump. The zones' rules are built into the program, so rebuild it with a newer Stet when a country changes its own.
 
-Other times are RFC 3339, and every query parameter is optional. A list is `{items, next}`, with up to 100 items or `limit`. Pass `next` as `after` for the following page. To retry a write safely, send it with an `Idempotency-Key` header.
+Other times are RFC 3339, and every query parameter is optional. Unknown ones are ignored, except in a course's cancellation. A list is `{items, next}`, with up to 100 items or `limit`. Pass `next` as `after` for the following page. To retry a write safely, send it with an `Idempotency-Key` header.
 
-A refusal is `{error}`. The school's own also have a `code`: `bad_expiry`, `bad_start`, `bad_zone`, `bad_skip` or `mixed_tutors` with a 400, and `no_credit`, `slot_taken`, `student_busy`, `tutor_busy`, `started`, `already_canceled`, `too_late` or `nothing_to_cancel` with a 409. A term or a course gets the refusal of its earliest slot that has one. A move is refused first for its lesson (404, `already_canceled`, `started`, `too_late`), then for a missing slot or `mixed_tutors`, and then as any booking is. NOTES.md has the limits and the open questions.
+A refusal is `{error}`. The school's own also have a `code`: `bad_expiry`, `bad_start`, `bad_zone`, `bad_skip`, `bad_query` or `mixed_tutors` with a 400, and `no_credit`, `slot_taken`, `student_busy`, `tutor_busy`, `started`, `already_canceled`, `too_late` or `nothing_to_cancel` with a 409. A term or a course gets the refusal of its earliest slot that has one. A move is refused first for its lesson (404, `already_canceled`, `started`, `too_late`), then for a missing slot or `mixed_tutors`, and then as any booking is. NOTES.md has the limits and the open questions.
 
 ## What's proved and what's tested
 

@@ -202,7 +202,24 @@ fn Span.cancels(self, booking: Booking, now: Moment) -> Bool {
   booking.status == :booked and now < booking.starts_at
 }
 
-fn cancel(party: Party, edit tx: Tx, id: Int, span: Span) -> CourseDetails {
+// A span that's sent in the query would be ignored, and the whole course canceled for good.
+data NoQuery {}
+
+NoQuery is http.Input {
+  source = :query
+
+  fn read(request: http.Request, _name: Str) -> NoQuery {
+    (_, query) = request.target().cut('?')
+    error.check(
+      (query else "").is_empty(),
+      "This route takes no query. The range goes in the body.",
+      code: "bad_query",
+    )
+    NoQuery {}
+  }
+}
+
+fn cancel(party: Party, edit tx: Tx, _: NoQuery, id: Int, span: Span) -> CourseDetails {
   // Only the lessons that were asked for are canceled, by the caller and as of their request's
   // arrival.
   claim before bookings.cancel_at(_, by, booking_id, at) {
