@@ -3,7 +3,8 @@ import tasks
 import server/scenarios { Reply }
 import server/test_db
 import ./school {
-  Person, admin, column, march, post_slot, post_slot_ids, post_term, student, tutor, with_server,
+  Person, admin, column, march, post_slot, post_slot_ids, post_term, student, tutor,
+  with_ann_and_tom, with_server,
 }
 
 with scenarios, Keys, keys.KeyChecks = school.fake_keys()
@@ -91,5 +92,44 @@ test "a move counts once, whether or not it's refused, and none is made past the
     expect writes_left(ann, "/bookings/{id}/move") == 5_000 - 3
     expect ann.move(id, first).status() == 429
     expect column(admin().get("/bookings"), "status") == "canceled_with_notice booked"
+  })
+}
+
+// ## Retries
+
+fn Person.with_key(self, key: Str) -> Person {
+  Person { ..self, client: @client.with_header("idempotency-key", key) }
+}
+
+fn Person.waste(self, writes: Int) {
+  for _ in 0..writes { expect @client.post("/bookings", "").status() == 400 }
+}
+
+test "a course that used up the quota can be retried" {
+  set_time_limit(5m)
+  with_ann_and_tom((ann, _) => {
+    ann.waste(4_998)
+    first = ann.with_key("course").book_course([1, 2])
+    again = ann.with_key("course").book_course([1, 2])
+    expect (first.status(), again.status()) == (201, 201) and again.body == first.body
+    expect ann.with_key("new").book(3).status() == 429
+    expect column(ann.client.get("/bookings"), "slot_id") == "1 2"
+    expect column(ann.client.get("/slots"), "id") == "3"
+  })
+}
+
+test "retries leave the quota for other writes, and the last of those can be retried too" {
+  set_time_limit(5m)
+  with_ann_and_tom((ann, _) => {
+    ann.waste(4_998)
+    for _ in 0..4 {
+      booked = ann.with_key("book").book(1)
+      expect booked.status() == 201 and booked.int_at("id") == 1
+    }
+
+    first = ann.with_key("move").move(1, 2)
+    again = ann.with_key("move").move(1, 2)
+    expect (first.status(), again.status()) == (201, 201) and again.body == first.body
+    expect ann.book(3).status() == 429
   })
 }
