@@ -133,3 +133,84 @@ test "retries leave the quota for other writes, and the last of those can be ret
     expect ann.book(3).status() == 429
   })
 }
+
+// Every write by a student or a tutor, in an order in which each succeeds.
+table Write     | by_tutor: Bool | method: Str | path: Str            | body: Str {
+  offer         | true           | "POST"      | "/slots"             | new_slot
+  offer_term    | true           | "POST"      | "/slots/weekly"      | new_term
+  withdraw      | true           | "DELETE"    | "/slots/4"           | ""
+  book          | false          | "POST"      | "/bookings"          | `{"slot_id":1}`
+  book_course   | false          | "POST"      | "/courses"           | `{"slot_ids":[2,3]}`
+  move          | false          | "POST"      | "/bookings/1/move"   | `{"slot_id":5}`
+  cancel        | false          | "POST"      | "/bookings/2/cancel" | ""
+  cancel_course | true           | "POST"      | "/courses/1/cancel"  | `{}`
+}
+
+const new_slot: Str = `{"starts_at":"2027-02-01T10:00:00Z","minutes":60}`
+const new_term: Str = `{"first":"2027-02-02T10:00","zone":"UTC","minutes":60,"weeks":2}`
+
+fn Write.send(self, ann: Person, tom: Person) -> (Int, Text) {
+  reply = (if @by_tutor { tom } else { ann }).with_key(@name).client.call(@method, @path, @body)
+  (reply.status(), reply.body)
+}
+
+test "on every route, a retry gets its first reply and costs nothing, however much quota is left" {
+  set_time_limit(5m)
+  with_ann_and_tom((ann, tom) => {
+    firsts = Write.all.map(write => write.send(ann, tom))
+    expect firsts.all(((status, _)) => status < 300)
+    expect Write.all.map(write => write.send(ann, tom)) == firsts
+    expect writes_left(ann, "/bookings") == 5_000 - 4
+    expect writes_left(tom, "/slots") == 5_000 - 3 - 4
+
+    // Replies are kept for a day.
+    scenarios.wait(23h, jumps: 1)
+    expect (writes_left(ann, "/bookings"), writes_left(tom, "/slots")) == (0, 0)
+    expect Write.all.map(write => write.send(ann, tom)) == firsts
+  })
+}
+
+test "retries that race their first try count once, and take no room from another write" {
+  set_time_limit(5m)
+  with_ann_and_tom((ann, _) => {
+    ann.waste(5_000 - 4)
+    replies = tasks.map_index(12, i => {
+      retrying = ann.with_key("{i % 2}")
+      if i % 2 == 0 { retrying.book(1) } else { retrying.book_course([2, 3]) }
+    })
+
+    for i, reply in replies {
+      expect reply.status() == 201 and reply.body == replies[i % 2].body
+    }
+
+    statuses = tasks.map_index(6, i => {
+      (if i == 3 { ann.book(99) } else { ann.with_key("0").book(1) }).status()
+    })
+
+    expect statuses == [201, 201, 201, 404, 201, 201]
+    expect writes_left(ann, "/bookings") == 0
+  })
+}
+
+test "a request with a key is counted and refused as usual, unless it repeats a saved write" {
+  set_time_limit(5m)
+  with_ann_and_tom((ann, _) => {
+    expect ann.with_key("saved").book(1).status() == 201
+    expect not_retries(ann) == [404, 404, 409, 400, 403]
+    expect writes_left(ann, "/bookings") == 5_000 - 6
+    expect not_retries(ann) == [429, 429, 429, 429, 429]
+  })
+}
+
+// A refused request and its repeat, another request under a used key, a bad key and a wrong role.
+fn not_retries(ann: Person) -> List<Int> {
+  replies = [
+    ann.with_key("refused").book(99),
+    ann.with_key("refused").book(99),
+    ann.with_key("saved").book(2),
+    ann.with_key(" ").book(2),
+    post_slot(ann.with_key("role").client, march(5)),
+  ]
+
+  replies.map(reply => reply.status())
+}
