@@ -19,6 +19,7 @@
 12. A move happens whole or not at all. It never leaves me with both lessons or with neither, whatever else happens at the same time.
 13. A move never forfeits a credit, or changes when one expires.
 14. If my whole request reaches the service with 24 hours' notice, its own delay never makes my cancellation or my move late.
+15. If my write was saved, its retry is never refused because of my quota.
 
 ## Other rules
 - An expiration is an instant that the administrator gives. A credit is valid for a lesson that starts before it, even if the lesson ends after it.
@@ -38,4 +39,5 @@
 - A tutor sees the names of the students who have ever booked them, and is shown nothing of their packs but the ids on a booking. A student sees no other student. Someone else's pack, booking or course gets 404.
 - The administrator has no account, and can't book or cancel. Accounts and packs can't be edited or deleted. Tokens don't expire, so to lock someone out, replace theirs. A write that's still being sent is then refused, though one that's already being saved may finish.
 - A name has 1 to 100 characters. A pack has 1 to 1,000 credits, and expires in the next 100 years. A slot lasts 5 to 480 minutes, and starts in the next two years. The report looks 1 to 36,525 days ahead.
-- A student or a tutor may make 5,000 writes in 24 hours, and then gets 429. Each slot or booking that's saved counts as one, and so does a move, a withdrawal, a refused request or a retry that's sent the first reply. A term or a course that's larger than what's left gets 429 and saves nothing, unless it has another refusal, which comes first. Previews and cancellations don't count, and never get 429. An account's counted writes wait for a term or a course of its own that's being saved, and get 503 after 20 seconds. Each copy of the server counts for itself, and forgets when it restarts.
+- A student or a tutor may make 5,000 writes in 24 hours, and then gets 429. Each slot or booking that's saved counts as one, and so does a move, a withdrawal or a refused request. A term or a course that's larger than what's left gets 429 and saves nothing, unless it has another refusal, which comes first. Previews and cancellations don't count, and never get 429. An account's counted writes wait for a term or a course of its own that's being saved, and get 503 after 20 seconds. Each copy of the server counts for itself, and forgets when it restarts.
+- A retry of a saved write doesn't count. One that's sent while its first try is running waits for it, and gets 503 after 10 seconds. But if it reaches another copy of the server before the first try has begun to save, it's counted and refused like a new write.

@@ -144,6 +144,10 @@ pub Mover is verbs.Caller<Identity> {
   }
 }
 
+pub Mover is quota.Charged {
+  fn account(by: SignedIn<Identity>) -> Text { account_key(by.id) }
+}
+
 // A student who asks what a booking would do. That saves nothing, so there's no quota on it.
 pub check Previewer { pub student: Student }
 

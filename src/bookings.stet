@@ -10,15 +10,16 @@ import server/row
 import server/verbs { Verbs }
 import ./access { Mover, Party, Student, User }
 import ./packs
+import ./quota
 import ./rules
 import ./slots { Slot }
 
 pub fn add_routes(edit router: http.Router<access.Identity>) {
-  router.change("POST /bookings", book)
+  quota.add_route(edit router, "POST /bookings", book)
   router.read("GET /bookings", list_bookings)
   router.query("GET /bookings/:id", show_booking)
   router.change("POST /bookings/:id/cancel", cancel)
-  router.change("POST /bookings/:id/move", move)
+  quota.add_route(edit router, "POST /bookings/:id/move", move)
 }
 
 pub data Booking is Json, Row {

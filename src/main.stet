@@ -15,6 +15,7 @@ import ./bookings
 import ./courses
 import ./database
 import ./packs
+import ./quota
 import ./reports
 import ./slots
 
@@ -34,6 +35,9 @@ claim never uses Db.write except [
 claim never uses bookings.save_booking except [bookings.book, bookings.move, courses.book]
 claim never uses bookings.save_cancellation except [bookings.cancel_at, bookings.move]
 claim never uses bookings.cancel_at except [bookings.cancel, courses.cancel]
+
+// No route charges the quota without first looking for a saved reply.
+claim before quota.charge_request(_) inside quota.charge_unless_retried { true }
 
 // A student's or a tutor's write is made as the person whose token was checked in its transaction,
 // and in that person's role.

@@ -22,7 +22,7 @@ fn writes_left(person: Person, path: Str) -> Int {
   count
 }
 
-test "a term counts once for each slot that's saved, and once if it's refused or repeated" {
+test "a term counts once for each slot that's saved, once if it's refused, and not if it's repeated" {
   set_time_limit(5m)
   with_server(() => {
     tom = tutor("Tom")
@@ -34,7 +34,7 @@ test "a term counts once for each slot that's saved, and once if it's refused or
     expect tom.offer_term(0, 52).text_at("code") == "tutor_busy"
     expect tom.offer_term(1, 1, skip).text_at("code") == "bad_skip"
     expect tom.offer_term(1, 1).status() == 201
-    expect writes_left(tom, "/slots/weekly") == 5_000 - 50 - 4
+    expect writes_left(tom, "/slots/weekly") == 5_000 - 50 - 3
   })
 }
 
@@ -72,7 +72,7 @@ test "a course counts once for each lesson, and its previews and cancellations d
     expect ann.preview([4, 5]).status() == 200 and ann.preview([]).status() == 400
     expect ann.cancel_course(1, until: march(4)).status() == 200
     expect ann.cancel_course(9).status() == 404
-    for _ in 5..4_998 { expect ann.client.post("/courses", "").status() == 400 }
+    for _ in 4..4_998 { expect ann.client.post("/courses", "").status() == 400 }
 
     expect ann.book_course([4, 5, 6]).status() == 429
     expect column(admin().get("/bookings"), "slot_id") == "1 2 3"

@@ -13,10 +13,10 @@ import ./quota
 import ./terms
 
 pub fn add_routes(edit router: http.Router<access.Identity>) {
-  router.change("POST /slots", offer_slot)
+  quota.add_route(edit router, "POST /slots", offer_slot)
   quota.add_batch_route(edit router, "POST /slots/weekly", offer_term)
   router.read("GET /slots", list_open_slots)
-  router.change("DELETE /slots/:id", withdraw_slot)
+  quota.add_route(edit router, "DELETE /slots/:id", withdraw_slot)
 }
 
 pub data Slot is Json, Row { id: Int, tutor_id: Int, starts_at: Moment, ends_at: Moment }
