@@ -1,6 +1,6 @@
 import keys
 import server/scenarios { Reply }
-import ./school { admin, column, march, skip_to, student, tutor, with_server }
+import ./school { admin, column, in_january, march, skip_to, student, tutor, utc, with_server }
 
 with scenarios, Keys, keys.KeyChecks = school.fake_keys()
 
@@ -54,5 +54,32 @@ test "only the administrator sees the report" {
     }
 
     for days in [0, 36_526] { expect report("?within_days={days}").status() == 400 }
+  })
+}
+
+// ## Pages
+
+test "read by student, the report reaches one who becomes more urgent between its pages" {
+  in_january(() => {
+    (bob, ann, tom) = (student("Bob"), student("Ann"), tutor("Tom"))
+    _ = bob.buy(1, utc("01-15T00:00"))
+    _ = (ann.buy(1, utc("01-13T00:00")), ann.buy(1, utc("01-18T00:00")))
+    id = ann.book(tom.offer(utc("01-12T16:00"))).int_at("id")
+
+    first = report("?order=student&limit=1")
+    expect column(first, "student_name") == "Bob"
+    expect ann.cancel(id).status() == 200
+    second = report("?order=student&limit=1&after={first.text_at("next")}")
+    expect column(second, "student_name") == "Ann" and not second.contains(`"next"`)
+    expect column(second, "expiring_credits") == "2"
+    expect column(second, "first_expires_at") == "{utc("01-13T00:00")}"
+
+    for query in ["", "?order=urgency"] {
+      expect column(report(query), "student_name") == "Ann Bob"
+    }
+
+    expect report("?order=student").json_at("items.1") == report().json_at("items.0")
+    for order in ["name", "Student", ""] { expect report("?order={order}").status() == 400 }
+    expect report("?after={first.text_at("next")}").status() == 400
   })
 }
