@@ -1,6 +1,8 @@
 import keys
 import server/scenarios { Reply }
-import ./school { admin, column, in_january, march, skip_to, student, tutor, utc, with_server }
+import ./school {
+  admin, column, in_january, march, post_pack, skip_to, student, tutor, utc, with_server,
+}
 
 with scenarios, Keys, keys.KeyChecks = school.fake_keys()
 
@@ -81,5 +83,67 @@ test "read by student, the report reaches one who becomes more urgent between it
     expect report("?order=student").json_at("items.1") == report().json_at("items.0")
     for order in ["name", "Student", ""] { expect report("?order={order}").status() == 400 }
     expect report("?after={first.text_at("next")}").status() == 400
+  })
+}
+
+type Who = Int where 0 <= it <= 4
+type Day = Int where 3 <= it <= 14
+type Limit = Int where 1 <= it <= 3
+
+type Change =
+  | buy(Who, Day)
+  | book(Who)
+  | student_cancels(Who)
+  | tutor_cancels(Who)
+  | enroll(Day)
+  | wait_a_day
+
+type Changes = List<Change> where it.size <= 4
+
+// The ids of the students in a page.
+fn ids_in(page: Reply) -> List<Int> {
+  List.filled_by(page.int_at("items.size"), i => page.int_at("items.{i}.student_id"))
+}
+
+test "read by student, the report has each who belongs in it throughout once, whatever changes" (
+  expirations: [(Day, Day); 5],
+  limit: Limit,
+  between_pages: [Changes; 4],
+) {
+  set_time_limit(120s)
+  with_server(() => {
+    (students, tom) = (List.filled_by(5, i => student("Student {i}")), tutor("Tom"))
+    var lessons = List<Int>()
+    for i, (one, other) in expirations {
+      _ = (students[i].buy(1, march(one)), students[i].buy(1, march(other)))
+      lessons.push(students[i].book(tom.offer(march(2, 12 + i))).int_at("id"))
+    }
+
+    // The whole report fits on one page, which says who belongs in it at the time.
+    var throughout = Set.of(ids_in(report())), hours = 0, pages = 1
+    var page = report("?order=student&limit={limit}"), seen = ids_in(page)
+    while page.contains(`"next"`) {
+      for change in between_pages.get(pages - 1) else [] {
+        match change {
+          :buy(who, day) => { _ = post_pack(admin(), students[who].id, 1, march(day)) }
+          :book(who) => {
+            hours += 1
+            _ = students[who].book(tom.offer(Clock.now() + 25h + 2h * hours))
+          }
+          :student_cancels(who) => { _ = students[who].cancel(lessons[who]) }
+          :tutor_cancels(who) => { _ = tom.cancel(lessons[who]) }
+          :enroll(day) => { _ = post_pack(admin(), student("New").id, 1, march(day)) }
+          :wait_a_day => skip_to(Clock.now() + 24h)
+        }
+      }
+
+      throughout = throughout.intersection(Set.of(ids_in(report())))
+      page = report("?order=student&limit={limit}&after={page.text_at("next")}")
+      seen.append(ids_in(page))
+      pages += 1
+    }
+
+    expect Set.of(seen).has_all(throughout) and Set.of(seen).size == seen.size
+    expect seen.is_sorted()
   })
 }
