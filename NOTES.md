@@ -20,6 +20,7 @@
 13. A move never forfeits a credit, or changes when one expires.
 14. If my whole request reaches the service with 24 hours' notice, its own delay never makes my cancellation or my move late.
 15. If my write was saved, its retry is never refused because of my quota.
+16. Read by student, the report shows everyone who belongs in it throughout exactly once, whatever changes between pages.
 
 ## Other rules
 - An expiration is an instant that the administrator gives. A credit is valid for a lesson that starts before it, even if the lesson ends after it.
@@ -27,7 +28,7 @@
 - A credit keeps an extension if the student later cancels with notice, and each cancellation by a tutor adds another, with no cap. An expiration past the year 9999 is shown as `+010003-…`, which isn't RFC 3339. A pack's own `expires_at` never changes.
 - A credit counts as spent from the moment that it's booked, so the report leaves it out. Existing bookings aren't moved to a sooner-expiring credit that's issued or returned later.
 - In the report, a student's "last" booking is the one that they made most recently, even if it was canceled. Of those that were booked together as a course, that's the latest lesson. A move makes a booking too.
-- Each page of a list is read afresh. A student whose credits change while the administrator pages through the report can appear twice, or be missed.
+- Each page of a list is read afresh. A `next` from one of the report's orders gets 400 in the other.
 - A credit that was forfeited stays so, even if the tutor then withdraws the slot.
 - A slot can be booked until it starts. If that's under 24 hours away, the student can't cancel without forfeiting the credit.
 - Nobody can cancel a lesson once it has started, even if the tutor doesn't turn up.

@@ -64,8 +64,10 @@ If it's called by a domain name, list that in `HOSTS`. Then, with curl, jq and G
 | `POST /courses/preview` | student | Takes the same, and saves nothing. Each of its `{lessons}` has the `pack_id` and `credit_id` that would pay, or else a `problem` |
 | `GET /courses/:id` | either side, admin | Shows a course, with its canceled and moved lessons too, soonest first and then in the order they were made |
 | `POST /courses/:id/cancel` | either side | Cancels the lessons that are still to come. The body's `{from, until}` are optional, and limit that to those that start at or after `from` and before `until`. Any query parameter gets `bad_query` |
-| `GET /reports/expiring-credits?within_days=14` | admin | Lists the students whose unused credits expire within that time, most urgent first, each with the tutor they last booked |
+| `GET /reports/expiring-credits?within_days=14&order=urgency` | admin | Lists the students whose unused credits expire within that time, each with the tutor they last booked. The most urgent are first, or with `order=student` they're by rising `student_id` |
 | `GET /healthz` | anyone | Says that the server is up |
+
+**To reach everyone in the report, read it with `order=student`.** Each page is read afresh, and a student's urgency changes with their credits. So by urgency, one can move onto a page that you've read and be missed, or appear twice. Their id never changes, so by student nobody appears twice, and nobody is missed who belongs in it from the first page to the last.
 
 A term's `first` is a local date and time, such as `2027-03-02T16:00`, in an IANA `zone` such as `America/New_York`. It has a slot at that local time for 1 to 52 `weeks`, except on the dates in the optional list `skip`. A time that occurs twice means the earlier, and one that the clocks jump over moves later by the jump. The zones' rules are built into the program, so rebuild it with a newer Stet when a country changes its own.
 

@@ -358,6 +358,13 @@ fn Model.compare_report(self) {
     expect report.text_at("items.{i}.first_expires_at") == "{moment(first)}"
     expect report.json_at("items.{i}.last_tutor_id") == last_tutor
   }
+
+  by_student = admin().get("/reports/expiring-credits?within_days=2&order=student")
+  expect by_student.int_at("items.size") == lines.size
+  for i, line in lines.sorted_by(line => line.1) {
+    at = lines.sorted().find(line) else panic("they're the same lines")
+    expect by_student.json_at("items.{i}") == report.json_at("items.{at}")
+  }
 }
 
 // ## The test

@@ -14,7 +14,11 @@ pub fn add_routes(edit router: http.Router<access.Identity>) {
 }
 
 type Days = Int where 1 <= it <= 36_525
-data Window is http.Query { within_days: Days = 14 }
+
+// A student's urgency can change between two pages, and their id can't.
+type Order = urgency | student
+
+data Options is http.Query { within_days: Days = 14, order: Order = :urgency }
 
 // The `last_` fields are about the booking that the student made most recently, and are null if
 // they've never made one.
@@ -31,7 +35,7 @@ data Expiring is Row {
 
 Expiring is Json { writes_null = true }
 
-fn list_expiring(admin: Admin, window: Window, paging: owned.Wanted<100>) -> Page<Expiring> {
+fn list_expiring(admin: Admin, options: Options, paging: owned.Wanted<100>) -> Page<Expiring> {
   now = Clock.now()
   user = access.admin_as_user(admin)
   accounts = access.visible_accounts(user)
@@ -46,7 +50,7 @@ fn list_expiring(admin: Admin, window: Window, paging: owned.Wanted<100>) -> Pag
     from (
       select student_id, count(*) as expiring_credits, min(expires_at) as first_expires_at
       from {packs.available_credits(user, now)} credit
-      where expires_at <= {now + 24h * window.within_days}
+      where expires_at <= {now + 24h * options.within_days}
       group by student_id) expiring
     join {accounts} student on student.id = expiring.student_id
     left join lateral (
@@ -55,5 +59,10 @@ fn list_expiring(admin: Admin, window: Window, paging: owned.Wanted<100>) -> Pag
       where booking.student_id between expiring.student_id and expiring.student_id
       order by booking.student_id desc, booking.id desc limit 1) latest on true
     """
-  db.page<Expiring>(students, "first_expires_at, student_id", paging.page())
+  order: sql.Order<Expiring> = match options.order {
+    :urgency => "first_expires_at, student_id"
+    :student => "student_id"
+  }
+
+  db.page<Expiring>(students, order, paging.page())
 }

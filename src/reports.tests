@@ -128,7 +128,7 @@ test "read by student, the report has each who belongs in it throughout once, wh
           :buy(who, day) => { _ = post_pack(admin(), students[who].id, 1, march(day)) }
           :book(who) => {
             hours += 1
-            _ = students[who].book(tom.offer(Clock.now() + 25h + 2h * hours))
+            _ = students[who].book(tom.offer(Clock.now() + 32h + 2h * hours))
           }
           :student_cancels(who) => { _ = students[who].cancel(lessons[who]) }
           :tutor_cancels(who) => { _ = tom.cancel(lessons[who]) }

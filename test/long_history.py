@@ -67,7 +67,7 @@ def read_everything(token, student, tutor):
                       "course_id=1"],
     }
     if token == ADMIN:
-        lists["/reports/expiring-credits"] = ["", "within_days=36525"]
+        lists["/reports/expiring-credits"] = ["", "within_days=36525", "order=student", "order=student&within_days=36525"]
     else:
         quickly(token, "GET", "/me")
     for path, filters in lists.items():
