@@ -203,6 +203,44 @@ test "a course shows bookings that start together in the order that they were ma
   })
 }
 
+// ## The limit on a course
+
+// Moves the lesson to each of two slots in turn, and returns its last booking's id.
+fn Person.shuttle(self, id: Int, slots: [Int; 2], moves: Int) -> Int {
+  var last = id
+  for i in 0..moves { last = @move(last, slots[i % 2]).int_at("id") }
+  last
+}
+
+test "no lesson is moved in a course of 500 bookings, but it can be canceled and booked singly" {
+  set_time_limit(5m)
+  with_slots((ann, _, _) => {
+    _ = (ann.buy(3, utc("06-01T00:00")), ann.book_course([a]))
+    id = ann.shuttle(lesson, [b, a], 499)
+    full = ann.client.get("/courses/1")
+    expect full.int_at("bookings.size") == 500
+    for slot in [c, 99, e, b] { expect refusal(ann.move(id, slot)) == "409 too_many_moves" }
+    expect ann.client.get("/courses/1").body == full.body
+    expect ann.client.get("/bookings/{id}").text_at("status") == "booked"
+
+    expect ann.cancel(id).text_at("status") == "canceled_with_notice"
+    _ = ann.shuttle(ann.book(c).int_at("id"), [d, c], 501)
+  })
+}
+
+test "of two moves at once in a course of 499 bookings, only one happens" {
+  set_time_limit(5m)
+  with_slots((ann, _, _) => {
+    _ = (ann.buy(3, utc("06-01T00:00")), ann.book_course([b, c]))
+    ids = [lesson, ann.shuttle(2, [a, c], 497)]
+    replies = tasks.map_index(2, i => ann.move(ids[i], [c, d][i]))
+    (winner, loser) = if replies[0].status() == 201 { (0, 1) } else { (1, 0) }
+    expect replies[winner].status() == 201 and refusal(replies[loser]) == "409 too_many_moves"
+    statuses = column(ann.client.get("/courses/1"), "status", "bookings")
+    expect statuses.words().count() == 500 and statuses.count("booked") == 2
+  })
+}
+
 // ## Races and failures
 
 test "when two students move to one slot at once, the one who's refused keeps their lesson" {
