@@ -1,5 +1,6 @@
 import keys
 import tasks
+import server/db
 import server/scenarios { Reply }
 import server/test_db
 import ./school {
@@ -238,6 +239,58 @@ test "of two moves at once in a course of 499 bookings, only one happens" {
     expect replies[winner].status() == 201 and refusal(replies[loser]) == "409 too_many_moves"
     statuses = column(ann.client.get("/courses/1"), "status", "bookings")
     expect statuses.words().count() == 500 and statuses.count("booked") == 2
+  })
+}
+
+// Gives course 1 that many more canceled bookings, as moves would have.
+fn pad_course(count: Int) {
+  with db.Pool = db.new_pool(), db.Db = test_db.of_scene() {
+    db.transaction(tx => {
+      tx.execute(db.unchecked("alter table booking disable trigger user"))
+      tx.execute(db.unchecked("""
+        insert into booking (slot_id, student_id, tutor_id, starts_at, ends_at, pack_id, credit_id,
+          course_id, booked_at, status, canceled_at)
+        select slot_id, student_id, tutor_id, starts_at, ends_at, pack_id, credit_id,
+          course_id, booked_at, 'canceled_with_notice', booked_at
+        from booking, generate_series(1, {count}) where id = {lesson}
+        """))
+      tx.execute(db.unchecked("alter table booking enable trigger user"))
+    })
+  }
+}
+
+type NearLimit = Int where 495 <= it <= 502
+type MoveCount = Int where 1 <= it <= 4
+
+test "however many moves race, they fill a course to 500 and no further, and it loses nothing" (
+  size: NearLimit,
+  moves: MoveCount,
+) {
+  set_time_limit(120s)
+  with_slots((ann, _, tom) => {
+    _ = (ann.buy(5, utc("06-01T00:00")), ann.book_course([a, b, c, d]))
+    pad_course(size - 4)
+    to = List.filled_by(moves, i => tom.offer(utc("02-01T00:00") + 24h * i))
+    replies = tasks.map_index(moves, i => ann.move(lesson + i, to[i]))
+    refused = replies.filter(reply => reply.status() != 201)
+    expect moves - refused.size == (500 - size).clamp(0, moves)
+    expect refused.all(reply => refusal(reply) == "409 too_many_moves")
+
+    statuses = column(tom.cancel_course(1), "status", "bookings")
+    expect statuses.words().count() == size + moves - refused.size
+    expect statuses.count("canceled_by_tutor") == 4
+  })
+}
+
+test "a full course's move is refused for its lesson first, and another course isn't affected" {
+  with_slots((ann, _, _) => {
+    _ = (ann.buy(3, utc("06-01T00:00")), ann.book_course([a, b]), ann.book_course([c]))
+    pad_course(498)
+    expect ann.move(3, d).status() == 201 and ann.cancel(2).status() == 200
+    expect refusal(ann.move(2, c)) == "409 already_canceled"
+    expect refusal(ann.move(lesson, c)) == "409 too_many_moves"
+    skip_to(utc("01-11T16:00"))
+    expect refusal(ann.move(lesson, c)) == "409 too_late"
   })
 }
 
