@@ -2,7 +2,6 @@
 
 ## Open questions about the spec
 - **Should a moved lesson keep its credit even where that breaks rule 2?** The ticket on moves says that the credit carries over, but SPEC.md says that a booking always takes the soonest-expiring one that's valid. Where they clash, rule 2 is kept. So if another unused credit expires sooner and is valid at the new time, or the lesson's own has expired by then, the move takes the soonest-expiring valid credit, and the lesson's own goes back to its pack unchanged. If none is valid, it gets `no_credit`. The alternative is to exempt moves from rule 2, and refuse any that the lesson's own credit can't pay for.
-- **Should there be a limit on how often a course's lessons are moved?** There's none but the quota, and a course's reply has every booking that its moves have made. At some 300,000, which is two months of one student's whole quota, that outgrows a request's CPU limit, and showing or canceling the course can get 500. Its lessons can still be listed by `GET /bookings?course_id=`, and moved or canceled singly. The alternatives are a limit on moves, or pages in a course's reply.
 
 ## Rules that must always hold
 1. No credit is spent twice, and no lesson is booked without one of the student's own credits.
@@ -36,6 +35,7 @@
 - A term's zone is checked first, then its `skip`, and then its slots. The date in a slot's refusal is the local one, which is the one to skip. A date may be skipped twice, and a zone's name is case-sensitive.
 - A term's slots are fixed instants. They don't move if the zone's rules change later.
 - A lesson stays in its course once it's canceled. If its slot is booked again, that's a new booking, outside the course. A booking that's made by a move is in the same course as the one that it replaces, so a course can show more than 52.
+- A course that had over 500 bookings before there was a limit keeps them. From some 100,000, showing or canceling it can get 500, but its lessons can still be listed by `GET /bookings?course_id=`, and canceled singly.
 - To cancel all that's left of a course, send `{}`. A request with no body gets 400, and one whose `until` isn't after its `from` gets `nothing_to_cancel`.
 - A tutor sees the names of the students who have ever booked them, and is shown nothing of their packs but the ids on a booking. A student sees no other student. Someone else's pack, booking or course gets 404.
 - The administrator has no account, and can't book or cancel. Accounts and packs can't be edited or deleted. Tokens don't expire, so to lock someone out, replace theirs. A write that's still being sent is then refused, though one that's already being saved may finish.

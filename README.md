@@ -59,7 +59,7 @@ If it's called by a domain name, list that in `HOSTS`. Then, with curl, jq and G
 | `POST /bookings` | student | Books `{slot_id}` |
 | `GET /bookings?student_id=&tutor_id=&course_id=&from=`, `GET /bookings/:id` | either side, admin | Shows bookings, with their `course_id`, which is null for a single one, and their status: `booked`, `canceled_with_notice`, `canceled_late` or `canceled_by_tutor` |
 | `POST /bookings/:id/cancel` | either side | Cancels a lesson that hasn't started |
-| `POST /bookings/:id/move` | its student | Moves a lesson to `{slot_id}`. The old booking becomes `canceled_with_notice`, and the reply is a new one, with the same `course_id` |
+| `POST /bookings/:id/move` | its student | Moves a lesson to `{slot_id}`. The old booking becomes `canceled_with_notice`, and the reply is a new one, with the same `course_id`. It's refused if that course already has 500 bookings, counting canceled ones |
 | `POST /courses` | student | Books `{slot_ids}`, which are 1 to 52 of one tutor's slots, in order of start. It replies with `{id, student_id, tutor_id, bookings}` |
 | `POST /courses/preview` | student | Takes the same, and saves nothing. Each of its `{lessons}` has the `pack_id` and `credit_id` that would pay, or else a `problem` |
 | `GET /courses/:id` | either side, admin | Shows a course, with its canceled and moved lessons too, soonest first and then in the order they were made |
@@ -73,7 +73,7 @@ A term's `first` is a local date and time, such as `2027-03-02T16:00`, in an IAN
 
 Other times are RFC 3339, and every query parameter is optional. Unknown ones are ignored, except in a course's cancellation. A list is `{items, next}`, with up to 100 items or `limit`. Pass `next` as `after` for the following page. To retry a write safely, send it with an `Idempotency-Key` header. For 24 hours, a retry of a write that was saved gets its first reply, even if the caller's quota is spent.
 
-A refusal is `{error}`. The school's own also have a `code`: `bad_expiry`, `bad_start`, `bad_zone`, `bad_skip`, `bad_query` or `mixed_tutors` with a 400, and `no_credit`, `slot_taken`, `student_busy`, `tutor_busy`, `started`, `already_canceled`, `too_late` or `nothing_to_cancel` with a 409. A term or a course gets the refusal of its earliest slot that has one. A move is refused first for its lesson (404, `already_canceled`, `started`, `too_late`), then for a missing slot or `mixed_tutors`, and then as any booking is. NOTES.md has the limits and the open questions.
+A refusal is `{error}`. The school's own also have a `code`: `bad_expiry`, `bad_start`, `bad_zone`, `bad_skip`, `bad_query` or `mixed_tutors` with a 400, and `no_credit`, `slot_taken`, `student_busy`, `tutor_busy`, `started`, `already_canceled`, `too_late`, `too_many_moves` or `nothing_to_cancel` with a 409. A term or a course gets the refusal of its earliest slot that has one. A move is refused first for its lesson (404, `already_canceled`, `started`, `too_late`, `too_many_moves`), then for a missing slot or `mixed_tutors`, and then as any booking is. NOTES.md has the limits and the open questions.
 
 ## What's proved and what's tested
 

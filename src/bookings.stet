@@ -265,6 +265,13 @@ fn move(mover: Mover, edit tx: Tx, id: Int, new: NewBooking) -> Created<Booking>
       }
   }
 
+  // It never adds to a course that was found to have 500 bookings.
+  claim before save_booking(_, _, _, _, _, course_id) {
+    if course_id is some(course) {
+      last count_in_course(_, mover.student, course) returned count and count < 500
+    }
+  }
+
   // Its credit is chosen from the lesson's own, and those that were found for the caller.
   claim before save_booking(_, _, slot, credit, booked_at, _) {
     last find_paid(id: id) returned (_, own)
@@ -287,7 +294,9 @@ fn move(mover: Mover, edit tx: Tx, id: Int, new: NewBooking) -> Created<Booking>
 
   (student, now) = (mover.student, mover.arrived_at)
   (booking, own) = find_paid(edit tx, mover.as_party(), id)
-  after = rules.move(as_lesson(booking, own), now) catch why { fail lesson_refusal(why) }
+  course_id = booking.course.value.course_id
+  in_course = if course_id is some(course) { count_in_course(edit tx, student, course) } else { 0 }
+  after = rules.move(as_lesson(booking, own), in_course, now) catch why { fail lesson_refusal(why) }
   slot =
     find_offered(edit tx, student, new.slot_id) else fail error.not_found("There's no such slot.")
   if slot.tutor_id != booking.tutor_id {
@@ -301,16 +310,29 @@ fn move(mover: Mover, edit tx: Tx, id: Int, new: NewBooking) -> Created<Booking>
 
   canceled = Booking { ..booking, status: after.status, canceled_at: now }
   save_cancellation(edit tx, mover.as_party(), booking, canceled, own, credit_after: own)
-  Created(save_booking(edit tx, student, slot, credit, now, booking.course.value.course_id))
+  Created(save_booking(edit tx, student, slot, credit, now, course_id))
+}
+
+// It counts canceled bookings too, and stops at the limit, since an old course may be far larger.
+fn count_in_course(edit tx: Tx, student: Student, course_id: Int) -> Int {
+  row.required(tx.one<Int>("""
+    select count(*) from (
+      select 1 from {access.own_bookings(student)} where course_id = {course_id}
+      limit {rules.largest_course}) counted
+    """))
 }
 
 spec fn has_reason_not_to_move(student: Student, id: Int, slot_id: Int, now: Moment) -> Bool {
   find_paid(id: id) failed
     or has_lookup_failed()
+    or count_in_course failed
     or find_offered(id: slot_id) returned none
     or (last find_paid(id: id) returned (booking, own)
       and (booking.status != :booked
         or booking.starts_at - now < 24h
+        or (booking.course.value.course_id is some(course)
+          and last count_in_course(_, student, course) returned count
+          and count >= 500)
         or (last find_offered(id: slot_id) returned some(slot)
           and (slot.tutor_id != booking.tutor_id or is_closed_to(student, own, slot, now)))))
 }
@@ -335,6 +357,7 @@ fn lesson_refusal(why: rules.Refusal) -> error.Error {
     :already_canceled => "That lesson is already canceled."
     :started => "That lesson has started."
     :too_late => "A lesson can only be moved with 24 hours' notice."
+    :too_many_moves => "That course has 500 bookings, so its lessons can't be moved again."
   }
 
   error.conflict("{reason}", code: "{why}")

@@ -186,6 +186,9 @@ fn Model.move(edit self, at: Int, slot: ModelSlot) {
     expect reply.text_at("code") == "started"
   } else if lesson.slot.span.starts - @now <= day {
     expect reply.text_at("code") == "too_late"
+  } else if lesson.course is not none
+      and @lessons.count(one => one.course == lesson.course) >= 500 {
+    expect reply.text_at("code") == "too_many_moves"
   } else if @withdrawn.has(slot) {
     expect reply.status() == 404
   } else if slot.tutor != lesson.slot.tutor {

@@ -119,7 +119,7 @@ pub Status is Json
 pub Status is Row
 
 pub type Side = student | tutor
-pub type Refusal = already_canceled | started | too_late
+pub type Refusal = already_canceled | started | too_late | too_many_moves
 
 // All that a cancellation goes by or changes: one booking, and the credit that paid for it.
 pub data Lesson { status: Status, starts_at: Moment, credit_expires_at: Moment }
@@ -171,12 +171,17 @@ pub fn cancel(lesson: Lesson, by: Side, now: Moment) -> Lesson {
   }
 }
 
-// Returns the old lesson as it is after its student has moved it to another time.
-pub fn move(lesson: Lesson, now: Moment) -> Lesson {
-  claim succeeds == (lesson.status == :booked and lesson.starts_at - now >= 24h)
+// Each move adds a booking to its course, and a course's reply has them all.
+pub const largest_course = 500
+
+// Returns the old lesson as it is after its student has moved it to another time. `in_course` is
+// how many bookings its course has, or 0 if it has no course.
+pub fn move(lesson: Lesson, in_course: Int, now: Moment) -> Lesson {
+  claim succeeds == (lesson.status == :booked and lesson.starts_at - now >= 24h and in_course < 500)
   claim if succeeds { result == Lesson { ..lesson, status: :canceled_with_notice } }
 
   after = cancel(lesson, :student, now)
   if after.status == :canceled_late { fail Refusal.too_late }
+  if in_course >= largest_course { fail Refusal.too_many_moves }
   after
 }

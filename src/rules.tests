@@ -8,10 +8,16 @@ expect cancel(booked, each(Side.all), start) fails :started
 
 fn credit(id: Int, life: Duration) -> Credit { Credit { id, pack_id: 1, expires_at: start + life } }
 
-expect move(booked, start - 24h) == Lesson { ..booked, status: :canceled_with_notice }
-expect move(booked, start - each(24h - 1us, 1us)) fails :too_late
-expect move(booked, start) fails :started
-expect move(Lesson { ..booked, status: :canceled_late }, start) fails :already_canceled
+expect move(booked, each(0, 499), start - 24h) == Lesson { ..booked, status: :canceled_with_notice }
+expect move(booked, each(500, 501), start - 24h) fails :too_many_moves
+expect move(booked, each(0, 500), start - each(24h - 1us, 1us)) fails :too_late
+expect move(booked, each(0, 500), start) fails :started
+
+expect move(
+  Lesson { ..booked, status: :canceled_late },
+  each(0, 500),
+  start,
+) fails :already_canceled
 
 expect credit_for_move(credit(2, 3h), [credit(1, each(0h, 3h, 4h))], start) == credit(2, 3h)
 expect credit_for_move(credit(1, each(0h, 4h)), [credit(2, 3h)], start) == credit(2, 3h)

@@ -96,6 +96,13 @@ def move_in_a_tie(student, tutor):
         assert "canceled_at" in quickly(student, "POST", f"/bookings/{moved['id']}/cancel")
 
 
+def move_in_a_course(student, tutor):
+    """Moves a course's lesson, whose bookings have to be counted apart from the student's others."""
+    [lesson] = quickly(student, "POST", "/courses", {"slot_ids": [offer(tutor, 64)]})["bookings"]
+    moved = quickly(student, "POST", f"/bookings/{lesson['id']}/move", {"slot_id": offer(tutor, 65)})
+    assert "canceled_at" in quickly(student, "POST", f"/bookings/{moved['id']}/cancel")
+
+
 def book_and_cancel_a_year(student, tutor):
     offered = quickly(tutor, "POST", "/slots/weekly", term(80, 52))["slots"]
     year = {"slot_ids": [slot["id"] for slot in offered]}
@@ -116,6 +123,7 @@ with running(copies=1):
     for token in [ADMIN, ann, bo, una, tom]:
         read_everything(token, ann_id, tom_id)
     move_in_a_tie(ann, tom)
+    move_in_a_course(ann, tom)
     book_and_cancel(ann, tom)
     issue(ann_id, 52, 400)
     book_and_cancel_a_year(ann, tom)

@@ -213,6 +213,20 @@ def race_a_move_against_a_withdrawal_and_a_cancellation():
         assert credit["expires_at"][:10] == (NOW + timedelta(days=54)).date().isoformat()
 
 
+def race_moves_in_a_course_that_is_nearly_full():
+    """Twelve lessons are moved at once, when their course has room for three more bookings."""
+    (jo_id, jo), (_, kit) = enroll("Jo", "student"), enroll("Kit", "tutor")
+    issue(jo_id, 13, 400)
+    course = call(jo, "POST", "/courses", {"slot_ids": offer_term(kit, 48, 13)})
+    (lesson, *others), spare = course["bookings"], offer(kit, 50)
+    for _ in range(497 - 13):
+        spare, lesson = lesson["slot_id"], call(jo, "POST", f"/bookings/{lesson['id']}/move", {"slot_id": spare})
+    moves = [(jo, f"/bookings/{old['id']}/move", {"slot_id": slot}) for old, slot in zip(others, offer_term(kit, 52, 12))]
+    assert outcomes(post_at_once(moves)) == {"booked": 3, "too_many_moves": 9}
+    canceled = call(kit, "POST", f"/courses/{course['id']}/cancel", {})
+    assert outcomes(canceled["bookings"]) == {"canceled_with_notice": 487, "canceled_by_tutor": 13}
+
+
 def largest_requests():
     (cy_id, cy), (_, vi) = enroll("\U0001f393" * 100, "student"), enroll("Vi", "tutor")
     packs = [issue(cy_id, 1000, 36_524 - i) for i in range(100)]
@@ -251,4 +265,5 @@ with running(copies=2):
     race_a_course_against_a_withdrawal_and_a_cancellation()
     race_moves()
     race_a_move_against_a_withdrawal_and_a_cancellation()
+    race_moves_in_a_course_that_is_nearly_full()
     largest_requests()
