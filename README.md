@@ -81,7 +81,7 @@ The numbers point to the rules in NOTES.md. Only the parts of them that are list
 
 **Where all the proofs stop:**
 - They can't see into SQL. Below, "found" means what a lookup returned, and "saved" means handed to the function that writes it. That the right rows are read and written is checked by the database or tested.
-- They begin once a request has been let in and read. They trust sign-in and the clock.
+- They begin once a request has been let in and read. They trust sign-in, the clock and the time that a request is said to have arrived.
 - Any request can still fail from a panic, the CPU limit or a database error.
 - That a term, a course or a move stays whole through races and failures (9, 12) is up to its transaction, and is only tested.
 - The status and code that a refusal is sent with are only tested.
@@ -91,7 +91,8 @@ The numbers point to the rules in NOTES.md. Only the parts of them that are list
 - It takes the soonest-expiring credit that's valid when the lesson starts, of those that were found for that student.
 - It's only refused if the slot isn't on offer, has started or is taken, if the student has another lesson then, or if none of those credits is valid.
 
-**Proved of canceling** (3, 4), in the same files:
+**Proved of canceling** (3, 4, 14), in the same files:
+- It's judged and dated at the request's arrival, and not at any later reading of the clock.
 - A lesson that's found for the caller is canceled exactly if it's still booked and hasn't started.
 - A student's cancellation counts as late exactly if it gives under 24 hours' notice, and leaves the credit's expiration alone. A tutor's is never late, and adds exactly 14 days to any expiration before the year 10000.
 - No cancellation shortens a credit's life, and a credit that was valid for the lesson hasn't expired when it's canceled.
@@ -104,7 +105,7 @@ That the credit can then be used again, unless the cancellation was late, is onl
 - A course is planned lesson by lesson. Each takes the soonest-expiring valid credit that's left, of those that were found for that student, so no credit pays for two. A lesson only gets `no_credit` if no valid one is left, and one that has another problem takes no credit.
 - A preview shows the plan that booking would follow.
 - Nothing of a course is saved unless the plan pays for every lesson. Each is then saved with the plan's credit, and the course only succeeds once all of them are.
-- Canceling a course cancels each lesson that was found and asked for, and no other, as if the caller had canceled them singly at one instant. It's only refused if the course isn't found, there's no such lesson, or canceling one fails.
+- Canceling a course cancels each lesson that was found and asked for, and no other, as if the caller had canceled them singly at the request's arrival. Once its query and body have been accepted, it's only refused if the course isn't found, there's no such lesson, or canceling one fails.
 
 These are only tested:
 - That a valid term, course or preview is accepted.
@@ -112,14 +113,19 @@ These are only tested:
 - Which problems other than `no_credit` a lesson has, and which of two credits that tie is taken first.
 - That booking just the lessons that a preview allows takes the credits that it showed.
 
-**Proved of moving** (2, 12, 13), in src/rules.stet and src/bookings.stet:
+**Proved of moving** (2, 12, 13, 14), in src/rules.stet and src/bookings.stet:
 - A move only succeeds once it has saved one cancellation and one booking, and the reply is that booking. Unless saving the booking fails, a move that's refused has saved neither.
-- The cancellation is of the lesson that was found for the caller, which is booked and at least 24 hours away. It's saved as `canceled_with_notice`, with its credit unchanged.
-- The booking is for the caller and the slot that they asked for, which hasn't started, and has the old one's tutor and course.
+- The cancellation is of the lesson that was found for the caller, which is booked, and was at least 24 hours away at the request's arrival. It's saved as `canceled_with_notice`, with its credit unchanged.
+- The booking is for the caller and the slot that they asked for, which hadn't started by then, and has the old one's tutor and course.
+- It never adds to a course that was found to have 500 bookings. Counting them, and that the limit holds when moves race, are only tested.
 - It takes the soonest-expiring valid credit, of the lesson's own and those that were found for that student. That's the lesson's own whenever it's valid and no valid one expires sooner.
-- It's only refused because of the lesson (not found, not booked or under 24 hours away), because of the slot (not on offer, another tutor's, or ruled out by the checks of any booking), or because none of those credits is valid. The order of those refusals is only tested.
+- It's only refused because of the lesson (not found, not booked, under 24 hours away or in a course that was found to be full), because of the slot (not on offer, another tutor's, or ruled out by the checks of any booking), or because none of those credits is valid. The order of those refusals is only tested.
 
 **Proved of callers** (6, 8), in src/main.stet: a booking, a move, a course, a cancellation, an offer or a withdrawal is only saved once the caller's token has passed a check in the same transaction. It's saved as the person that the check found, and in their role. The check itself is only tested.
+
+**Proved of arrival** (14), in src/arrival.stet: the allowance for a crowd never dates a request later than it was seen, or over 30 seconds earlier. That it's seen once its last byte has come, and before any wait for the database, is only tested. So is when the allowance is made.
+
+**Proved of the quota** (15), in src/main.stet: a request is only charged from inside the function that deals with retries. That this finds a saved write, and then charges nothing, is only tested.
 
 **Checked by the compiler:** only the functions that src/main.stet lists write to the school's tables, and only the proved handlers reach the ones that save a booking or a cancellation. A preview can't write (11). Statements can only take their tables from src/access.stet. A route that writes can't take the caller that skips the token's second check.
 
@@ -133,4 +139,4 @@ These are only tested:
 
 The database takes the server's word for who canceled and when, and doesn't stop someone who can truncate or alter its tables. Nor does it stop a credit from being added to a pack that's already issued, which no route does.
 
-**Only tested:** sign-in and who may see, cancel, move or issue what (6), the report (7), that a replaced token is refused (8), the quota, what it counts and that it never stops a cancellation or a preview, the lists and the credits' states that they show, and that the lookups give no reason to refuse a valid request. The tests compare the server with a plain model of the school, try every route as every role, retry through crashes and lost replies, race two real copies of it on one database, and time its reads among 20,000 students and 300,000 bookings. They also play scenes with and without a secret, to see that no reply gives away a student's other pack or who booked a slot. But ids count up, so their gaps show how many accounts, packs, credits, bookings and courses the school has, and how large a pack is.
+**Only tested:** sign-in and who may see, cancel, move or issue what (6), the report and its pages (7, 16), that a query stops a course's cancellation, that a replaced token is refused (8), the quota, what it counts and that it never stops a cancellation or a preview, the lists and the credits' states that they show, and that the lookups give no reason to refuse a valid request. The tests compare the server with a plain model of the school, try every route as every role, retry through crashes and lost replies, hold up the database under a crowd of requests, race two real copies of the server on one database, and time its reads among 20,000 students and 300,000 bookings. They also play scenes with and without a secret, to see that no reply gives away a student's other pack or who booked a slot. But ids count up, so their gaps show how many accounts, packs, credits, bookings and courses the school has, and how large a pack is.
