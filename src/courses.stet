@@ -222,6 +222,7 @@ NoQuery is http.Input {
 fn cancel(party: Party, edit tx: Tx, _: NoQuery, id: Int, span: Span) -> CourseDetails {
   // Only the lessons that were asked for are canceled, by the caller and as of their request's
   // arrival.
+  claim Clock.now never called
   claim before bookings.cancel_at(_, by, booking_id, at) {
     by == party
       and at == party.arrived_at
