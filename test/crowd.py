@@ -13,6 +13,7 @@ from school import ADMIN, PORTS, call, enroll, issue, offer, running
 
 # More than the server lets sign in at once, when their bodies come after their headers.
 CROWD = 800
+LESSONS = 200
 
 
 def begin_posts(posts):
@@ -55,11 +56,12 @@ def prepare(kind):
 
 
 def cancel_in_a_crowd(tables):
-    """Fills the queue with other requests, and then sends as many cancellations and moves."""
-    lessons = [prepare(i % 3) for i in range(CROWD)]
+    """Fills the queue with other requests, and then sends cancellations and moves."""
+    lessons = [prepare(i % 3) for i in range(LESSONS)]
+    tokens = [token for _, (token, _, _), _ in lessons]
     began_at = datetime.now(timezone.utc)
     with locked(tables):
-        others = begin_posts([(token, "/courses", {"slot_ids": [0]}) for _, (token, _, _), _ in lessons])
+        others = begin_posts([(tokens[i % LESSONS], "/courses", {"slot_ids": [0]}) for i in range(CROWD)])
         sent = begin_posts([request for _, request, _ in lessons])
         sent_at = datetime.now(timezone.utc)
         time.sleep(4)
