@@ -38,6 +38,18 @@ test "only the administrator hands out tokens, and a new token ends the last one
   })
 }
 
+test "a tutor's slots stay on offer when their token is replaced, and the new one can clear them" {
+  school.with_ann_and_tom((ann, tom) => {
+    renewed = with_token("Tom", admin().post("/accounts/{tom.id}/token", "").text_at("token"))
+    expect ann.book(1).status() == 201
+    expect tom.cancel(1).status() == 401
+    expect renewed.post("/bookings/1/cancel", "").text_at("status") == "canceled_by_tutor"
+    expect renewed.delete("/slots/2").status() == 204
+    expect column(ann.client.get("/slots"), "id") == "3"
+    expect credits_in(1) == "available 06-15, available 06-01, available 06-01"
+  })
+}
+
 // Replaces the person's token while `send` is partway through a request that has the old one.
 fn lock_out_during(person: Person, send: concurrent fn(TestClient) -> Reply) -> Reply {
   replies = tasks.map_index(2, i => {

@@ -145,6 +145,15 @@ test "a late cancellation forfeits the credit, and the slot reopens" {
   })
 }
 
+test "a forfeited credit stays so when the tutor then withdraws the slot" {
+  school.with_ann_and_tom((ann, tom) => {
+    slot = tom.offer(school.utc("01-06T16:00"))
+    expect ann.cancel(ann.book(slot).int_at("id")).text_at("status") == "canceled_late"
+    expect tom.client.delete("/slots/{slot}").status() == 204
+    expect credits_in(1) == "forfeited 06-01, available 06-01, available 06-01"
+  })
+}
+
 test "a tutor's cancellation extends one credit, which then outlives its pack" {
   with_server(() => {
     (ann, tom) = (student("Ann"), tutor("Tom"))

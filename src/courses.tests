@@ -291,6 +291,20 @@ test "a range that's sent in the query is refused, and cancels nothing" {
   })
 }
 
+test "a query is refused after the caller is checked, and before the course is looked for" {
+  school.with_ann_and_tom((ann, _) => {
+    expect ann.book_course([1]).int_at("id") == 1
+    for (person, id) in [(student("Bob"), 1), (ann, 99)] {
+      refused = person.client.post("/courses/{id}/cancel?x=1", `{}`)
+      expect refused.status() == 400 and refused.text_at("code") == "bad_query"
+      expect person.cancel_course(id).status() == 404
+    }
+
+    expect admin().post("/courses/1/cancel?x=1", `{}`).status() == 403
+    expect scenarios.anonymous().post("/courses/1/cancel?x=1", `{}`).status() == 401
+  })
+}
+
 type Word = Text where it.size <= 20
 data Parameter { name: Word, value: Word? }
 type Parameters = List<Parameter> where 1 <= it.size <= 3

@@ -76,6 +76,31 @@ test "a request with enough notice isn't made late by a database that's held up"
   })
 }
 
+test "a move that's kept waiting can book a slot that has started since it arrived" {
+  with_ann_and_tom((ann, tom) => {
+    (old_id, soon) = (ann.book(1).int_at("id"), tom.offer(utc("01-06T13:00")))
+    skip_to(utc("01-06T12:59") + 58s)
+    moved = held_up(each(Stage.all), 4s, () => ann.move(old_id, soon))
+    expect moved.status() == 201
+    expect time.parse(moved.text_at("booked_at")) is some(at) and at < utc("01-06T13:00")
+    expect moved.text_at("booked_at") == admin().get("/bookings/{old_id}").text_at("canceled_at")
+    refused = ann.cancel(moved.int_at("id"))
+    expect refused.status() == 409 and refused.text_at("code") == "started"
+  })
+}
+
+test "however its path is spelled, a cancellation or a move that reaches its route is dated" {
+  with_ann_and_tom((ann, _) => {
+    expect ann.book(1).int_at("id") == 1
+    expect ann.client.post("/bookings/1/cancel/", "").status() == 404
+    moved = ann.client.post("/bookings/1/mov%65", `{"slot_id":2}`)
+    expect moved.status() == 201 and moved.int_at("id") == 2
+    canceled = ann.client.post("/bookings/2/%63ancel", "")
+    expect canceled.status() == 200 and canceled.text_at("status") == "canceled_with_notice"
+    expect credits_in(1) == "available 06-01, available 06-01, available 06-01"
+  })
+}
+
 test "a request whose body is sent after the deadline is late, though its headers weren't" {
   with_lesson((ann, _) => {
     action = each(Action.all)

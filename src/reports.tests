@@ -49,6 +49,19 @@ test "the report names the tutor of the booking that was made last" {
   })
 }
 
+test "a student's last booking is the latest lesson of their course, until they move one" {
+  school.with_ann_and_tom((ann, _) => {
+    earlier = ann.book_course([3, 2]).int_at("bookings.0.id")
+    booked = report("?within_days=365")
+    expect ann.move(earlier, 1).status() == 201
+    moved = report("?within_days=365")
+    for (page, last_lesson_at) in [(booked, utc("01-26T16:00")), (moved, utc("01-12T16:00"))] {
+      expect column(page, "last_lesson_at") == "{last_lesson_at}"
+      expect column(page, "expiring_credits") == "1" and column(page, "last_status") == "booked"
+    }
+  })
+}
+
 test "only the administrator sees the report" {
   with_server(() => {
     for person in [student("Ann"), tutor("Tom")] {

@@ -171,6 +171,22 @@ test "a term needs a tutor, a known zone, a local time, 1 to 52 weeks and its ow
   })
 }
 
+test "a term's zone is checked first, then its skipped dates, and then its slots" {
+  school.with_ann_and_tom((_, tom) => {
+    cases: List<(Text, List<Text>, Text)> = [
+      ("america/new_york", ["2027-01-06"], "bad_zone"),
+      ("America/New_York", ["2027-01-06"], "bad_skip"),
+      ("America/New_York", [], "bad_start"),
+    ]
+    for (name, skip, code) in cases {
+      refused = post_term(tom.client, "2027-01-05T10:00", 2, skip, zone: name)
+      expect refused.status() == 400 and refused.text_at("code") == code
+    }
+
+    expect column(tom.client.get("/slots"), "id") == "1 2 3"
+  })
+}
+
 test "of two terms that share a week and are offered at once, one is offered whole" {
   in_january(() => {
     (tom, firsts) = (tutor("Tom"), ["2027-03-02T16:00", "2027-03-16T16:30"])
