@@ -4,7 +4,7 @@ import server/scenarios { Reply, TestClient, anonymous }
 import ./main
 import ./school {
   Person, admin, column, credits_in, march, post_account, post_booking, post_slot, student, tutor,
-  with_server, with_token,
+  with_key, with_server, with_token,
 }
 
 with scenarios, Keys, keys.KeyChecks = school.fake_keys()
@@ -105,12 +105,11 @@ test "a retry under a new token doesn't book twice, and nobody else gets its rep
   with_server(() => {
     (ann, bo, tom) = (student("Ann"), student("Bo"), tutor("Tom"))
     (_, slot) = (ann.buy(2, march(20)), tom.offer(march(3)))
-    first = post_booking(ann.client.with_header("idempotency-key", "k"), slot)
+    first = ann.with_key("k").book(slot)
     expect first.status() == 201
     again = with_token("Ann", admin().post("/accounts/{ann.id}/token", "").text_at("token"))
-    expect post_booking(again.with_header("idempotency-key", "k"), slot).body == first.body
-    expect post_booking(bo.client.with_header("idempotency-key", "k"), slot).text_at("code")
-      == "slot_taken"
+    expect post_booking(with_key(again, "k"), slot).body == first.body
+    expect bo.with_key("k").book(slot).text_at("code") == "slot_taken"
   })
 }
 

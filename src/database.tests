@@ -5,20 +5,15 @@ import server/scenarios
 import server/test_db
 import ./main
 import ./rules { Status }
-import ./school { admin, credits_in, march, skip_to, student, tutor, with_server, with_token }
+import ./school {
+  admin, credits_in, march, run_sql, skip_to, student, tutor, with_server, with_token,
+}
 
 with scenarios, Keys, keys.KeyChecks = school.fake_keys()
 
 // Returns what the database says against a transaction, or "saved".
 fn outcome_of_all(statements: [Sql]) -> Text {
-  with db.Pool = db.new_pool(), db.Db = test_db.of_scene() {
-    db.transaction(tx => {
-      for statement in statements { tx.execute(db.unchecked(statement)) }
-    }) catch e {
-      return e.operator_message()
-    }
-  }
-
+  run_sql(statements) catch e { return e.operator_message() }
   "saved"
 }
 

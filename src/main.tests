@@ -4,9 +4,7 @@ import server/access_test { Customer }
 import server/request_search
 import server/scenarios
 import server/test_db
-import ./school {
-  admin, credits_in, march, post_booking, post_slot_ids, post_term, student, tutor, with_server,
-}
+import ./school { admin, credits_in, march, post_term, student, tutor, with_server }
 
 with scenarios, Keys, keys.KeyChecks = school.fake_keys()
 
@@ -82,9 +80,8 @@ test "whatever fails, a term and a course are saved whole or not at all, and ret
   with_server(() => {
     (ann, tom) = (student("Ann"), tutor("Tom"))
     pack = ann.buy(2, march(20))
-    offerer = tom.client.with_header("idempotency-key", "offer")
-    booker = ann.client.with_header("idempotency-key", "book")
-    canceler = tom.client.with_header("idempotency-key", "cancel")
+    offerer = tom.with_key("offer").client
+    (booker, canceler) = (ann.with_key("book"), tom.with_key("cancel"))
     stage = each(0..3)
     if stage == 0 {
       simulate(() => { _ = post_term(offerer, "2027-03-05T10:00", 2) })
@@ -95,18 +92,18 @@ test "whatever fails, a term and a course are saved whole or not at all, and ret
 
     ids: List<Int> = [term.int_at("slots.0.id"), term.int_at("slots.1.id")]
     if stage == 1 {
-      simulate(() => { _ = post_slot_ids(booker, "/courses", ids) })
+      simulate(() => { _ = booker.book_course(ids) })
     }
 
     expect credits_in(pack) is "available 03-20, available 03-20" | "spent 03-20, spent 03-20"
-    path = "/courses/{post_slot_ids(booker, "/courses", ids).int_at("id")}/cancel"
+    course = booker.book_course(ids).int_at("id")
 
     if stage == 2 {
-      simulate(() => { _ = canceler.post(path, `{}`) })
+      simulate(() => { _ = canceler.cancel_course(course) })
     }
 
     expect credits_in(pack) is "spent 03-20, spent 03-20" | "available 04-03, available 04-03"
-    expect canceler.post(path, `{}`).status() == 200
+    expect canceler.cancel_course(course).status() == 200
     expect credits_in(pack) == "available 04-03, available 04-03"
     expect ann.client.get("/bookings").int_at("items.size") == 2
   })
@@ -117,16 +114,13 @@ test "whatever fails, retries spend one credit and extend it once" {
   with_server(() => {
     (ann, tom) = (student("Ann"), tutor("Tom"))
     (pack, slot) = (ann.buy(2, march(10)), tom.offer(march(5)))
-    booker = ann.client.with_header("idempotency-key", "book")
-    canceler = tom.client.with_header("idempotency-key", "cancel")
+    (booker, canceler) = (ann.with_key("book"), tom.with_key("cancel"))
     simulate(() => {
-      if post_booking(booker, slot).end is :status(201) {
-        _ = canceler.post("/bookings/1/cancel", "")
-      }
+      if booker.book(slot).end is :status(201) { _ = canceler.cancel(1) }
     })
 
-    id = post_booking(booker, slot).int_at("id")
-    expect canceler.post("/bookings/{id}/cancel", "").status() == 200
+    id = booker.book(slot).int_at("id")
+    expect canceler.cancel(id).status() == 200
     expect ann.client.get("/bookings").int_at("items.size") == 1
     expect credits_in(pack) == "available 03-24, available 03-10"
   })

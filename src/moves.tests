@@ -1,10 +1,9 @@
 import keys
 import tasks
-import server/db
 import server/scenarios { Reply }
 import server/test_db
 import ./school {
-  Person, admin, column, credits_in, in_january, post_move, skip_to, student, tutor, utc,
+  Person, admin, column, credits_in, in_january, post_move, run_sql, skip_to, student, tutor, utc,
 }
 
 with scenarios, Keys, keys.KeyChecks = school.fake_keys()
@@ -244,19 +243,17 @@ test "of two moves at once in a course of 499 bookings, only one happens" {
 
 // Gives course 1 that many more canceled bookings, as moves would have.
 fn pad_course(count: Int) {
-  with db.Pool = db.new_pool(), db.Db = test_db.of_scene() {
-    db.transaction(tx => {
-      tx.execute(db.unchecked("alter table booking disable trigger user"))
-      tx.execute(db.unchecked("""
-        insert into booking (slot_id, student_id, tutor_id, starts_at, ends_at, pack_id, credit_id,
-          course_id, booked_at, status, canceled_at)
-        select slot_id, student_id, tutor_id, starts_at, ends_at, pack_id, credit_id,
-          course_id, booked_at, 'canceled_with_notice', booked_at
-        from booking, generate_series(1, {count}) where id = {lesson}
-        """))
-      tx.execute(db.unchecked("alter table booking enable trigger user"))
-    })
-  }
+  run_sql([
+    "alter table booking disable trigger user",
+    """
+      insert into booking (slot_id, student_id, tutor_id, starts_at, ends_at, pack_id, credit_id,
+        course_id, booked_at, status, canceled_at)
+      select slot_id, student_id, tutor_id, starts_at, ends_at, pack_id, credit_id,
+        course_id, booked_at, 'canceled_with_notice', booked_at
+      from booking, generate_series(1, {count}) where id = {lesson}
+      """,
+    "alter table booking enable trigger user",
+  ])
 }
 
 type NearLimit = Int where 495 <= it <= 502
@@ -338,11 +335,11 @@ test "a lesson that's moved while its course is canceled doesn't escape the canc
 test "whatever fails, a move happens whole or not at all, and retries make it once" {
   set_time_limit(5m)
   with_lesson(1, (ann, _, _) => {
-    retrying = ann.client.with_header("idempotency-key", "move")
+    retrying = ann.with_key("move")
     moved = "{a} canceled_with_notice, {b} booked"
-    simulate(() => { _ = post_move(retrying, lesson, b) })
+    simulate(() => { _ = retrying.move(lesson, b) })
     expect ["{a} booked", moved].has(lessons_of(ann))
-    expect post_move(retrying, lesson, b).status() == 201
+    expect retrying.move(lesson, b).status() == 201
     expect lessons_of(ann) == moved and credits_in(pack) == "spent 06-01"
   })
 }

@@ -1,11 +1,10 @@
 // Which instant a cancellation or a move is judged at, when the caller or the service is slow.
 import keys
+import sql
 import tasks
 import time
-import server/db
 import server/scenarios { Reply, TestClient }
-import server/test_db
-import ./school { Person, admin, credits_in, skip_to, utc, with_ann_and_tom }
+import ./school { Person, admin, credits_in, run_sql, skip_to, utc, with_ann_and_tom }
 
 with scenarios, Keys, keys.KeyChecks = school.fake_keys()
 
@@ -35,24 +34,12 @@ type Stage = at_sign_in | after_sign_in
 
 // Makes the request while the database is held up, for that long from now.
 fn held_up(stage: Stage, span: Duration, request: concurrent fn() -> Reply) -> Reply {
-  tasks.all(() => lock_table(stage, span), request).1
-}
-
-// It keeps asking for the lock, since a transaction that's idle is rolled back.
-fn lock_table(stage: Stage, span: Duration) {
-  until = Clock.now() + span
-  with db.Pool = db.new_pool(), db.Db = test_db.of_scene() {
-    db.transaction_no_retry(
-      tx => while Clock.now() < until {
-        _ = match stage {
-          :at_sign_in => tx.execute_and_count("lock table account")
-          :after_sign_in => tx.execute_and_count("lock table booking")
-        }
-
-        _ = tasks.sleep(1s)
-      }
-    )
+  lock: Sql = match stage {
+    :at_sign_in => "lock table account"
+    :after_sign_in => "lock table booking"
   }
+
+  tasks.all(() => run_sql([lock], held_open: span), request).1
 }
 
 // The simulated network takes a millisecond or so.
@@ -173,10 +160,7 @@ test "a request that has signed in isn't saved if its token is replaced before i
         if i < 20 { return tom.cancel(99) }
         _ = tasks.sleep(500ms * (i - 19))
         if i == 20 { return action.send(ann.client) }
-        with db.Pool = db.new_pool(), db.Db = test_db.of_scene() {
-          _ = db.execute("update account set token_hash = null where id = {ann.id}")
-        }
-
+        run_sql(["update account set token_hash = null where id = {ann.id}"])
         ann.client.get("/me")
       })
 

@@ -1,7 +1,7 @@
 import keys
 import server/scenarios
 import ./school {
-  admin, column, credits_in, march, post_pack, skip_to, student, tutor, with_server,
+  admin, column, credits_in, march, post_pack, skip_to, student, tutor, with_key, with_server,
 }
 
 with scenarios, Keys, keys.KeyChecks = school.fake_keys()
@@ -54,7 +54,7 @@ test "a pack is seen only by its student and the administrator" {
 
 test "a retry doesn't issue a second pack, even if a reply is lost" {
   with_server(() => {
-    (ann, client) = (student("Ann"), admin().with_header("idempotency-key", "k"))
+    (ann, client) = (student("Ann"), with_key(admin(), "k"))
     _ = simulate(only: [:lost_reply], () => post_pack(client, ann.id, 2, march(20)))
     expect post_pack(client, ann.id, 2, march(20)).status() == 201
     expect column(ann.client.get("/packs"), "size") == "2"

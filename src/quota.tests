@@ -3,8 +3,7 @@ import tasks
 import server/scenarios { Reply }
 import server/test_db
 import ./school {
-  Person, admin, column, march, post_slot, post_slot_ids, post_term, student, tutor,
-  with_ann_and_tom, with_server,
+  Person, admin, column, march, post_slot, post_term, student, tutor, with_ann_and_tom, with_server,
 }
 
 with scenarios, Keys, keys.KeyChecks = school.fake_keys()
@@ -26,7 +25,7 @@ test "a term counts once for each slot that's saved, once if it's refused, and n
   set_time_limit(5m)
   with_server(() => {
     tom = tutor("Tom")
-    retrying = Person { ..tom, client: tom.client.with_header("idempotency-key", "k") }
+    retrying = tom.with_key("k")
     skip: List<Text> = ["2027-03-09", "2027-03-16", "2027-03-09"]
     first = retrying.offer_term(0, 52, skip)
     expect first.int_at("slots.size") == 50
@@ -63,9 +62,8 @@ test "a course counts once for each lesson, and its previews and cancellations d
   with_server(() => {
     (ann, tom) = (student("Ann"), tutor("Tom"))
     _ = (ann.buy(6, march(99)), tom.offer_term(24, 6))
-    retrying = ann.client.with_header("idempotency-key", "k")
     for _ in 0..2 {
-      expect post_slot_ids(retrying, "/courses", [1, 2, 3]).int_at("id") == 1
+      expect ann.with_key("k").book_course([1, 2, 3]).int_at("id") == 1
     }
 
     expect ann.book_course([3, 4, 5]).text_at("code") == "slot_taken"
@@ -96,10 +94,6 @@ test "a move counts once, whether or not it's refused, and none is made past the
 }
 
 // ## Retries
-
-fn Person.with_key(self, key: Str) -> Person {
-  Person { ..self, client: @client.with_header("idempotency-key", key) }
-}
 
 fn Person.waste(self, writes: Int) {
   for _ in 0..writes { expect @client.post("/bookings", "").status() == 400 }

@@ -2,6 +2,8 @@
 // network, and on a simulated clock that starts on 2027-03-01 just after 09:00 UTC.
 import json
 import keys { FakeKeys }
+import sql
+import tasks
 import time
 import server/db { Schema }
 import server/scenarios { Reply, TestClient, as_user }
@@ -37,6 +39,32 @@ fn enroll(name: Str, role: Str) -> Person {
 
 pub fn student(name: Str) -> Person { enroll(name, "student") }
 pub fn tutor(name: Str) -> Person { enroll(name, "tutor") }
+
+// A write that's sent again with the same key is a retry.
+pub fn with_key(client: TestClient, key: Str) -> TestClient {
+  client.with_header("idempotency-key", key)
+}
+
+pub fn Person.with_key(self, key: Str) -> Person {
+  Person { ..self, client: with_key(@client, key) }
+}
+
+// Runs one transaction on the scene's database, without going through the server. It keeps its
+// locks for as long as it's held open.
+pub fn run_sql(statements: [Sql], held_open: Duration = 0s) {
+  until = Clock.now() + held_open
+  with db.Pool = db.new_pool(), db.Db = test_db.of_scene() {
+    db.transaction_no_retry(tx => {
+      for statement in statements { tx.execute(db.unchecked(statement)) }
+
+      // A transaction that's idle is rolled back.
+      while Clock.now() < until {
+        _ = tx.one<Int>("select 1")
+        _ = tasks.sleep(1s)
+      }
+    })
+  }
+}
 
 // One field of each item in a reply's list, joined by spaces.
 pub fn column(reply: Reply, field: Str, list: Str = "items") -> Text {
