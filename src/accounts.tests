@@ -3,8 +3,8 @@ import tasks
 import server/scenarios { Reply, TestClient, anonymous }
 import ./main
 import ./school {
-  Person, admin, column, credits_in, march, post_account, post_booking, post_slot, student, tutor,
-  with_key, with_server, with_token,
+  Person, Write, admin, column, credits_in, march, post_account, post_booking, student, tutor,
+  with_ann_and_tom, with_key, with_server, with_token,
 }
 
 with scenarios, Keys, keys.KeyChecks = school.fake_keys()
@@ -39,7 +39,7 @@ test "only the administrator hands out tokens, and a new token ends the last one
 }
 
 test "a tutor's slots stay on offer when their token is replaced, and the new one can clear them" {
-  school.with_ann_and_tom((ann, tom) => {
+  with_ann_and_tom((ann, tom) => {
     renewed = with_token("Tom", admin().post("/accounts/{tom.id}/token", "").text_at("token"))
     expect ann.book(1).status() == 201
     expect tom.cancel(1).status() == 401
@@ -72,32 +72,16 @@ test "a stolen token can't forfeit a credit once it has been replaced" {
 }
 
 test "no write by a student or a tutor is saved once their token has been replaced" {
-  with_server(() => {
-    (ann, tom) = (student("Ann"), tutor("Tom"))
-    _ = ann.buy(2, march(20))
-    (id, open) =
-      (ann.book_course([tom.offer(march(3))]).int_at("bookings.0.id"), tom.offer(march(4)))
-    (sender, method, path, body) = each(
-      (ann, "POST", "/bookings", "\{\"slot_id\": {open}\}"),
-      (ann, "POST", "/bookings/{id}/move", "\{\"slot_id\": {open}\}"),
-      (ann, "POST", "/courses", "\{\"slot_ids\": [{open}]\}"),
-      (ann, "POST", "/bookings/{id}/cancel", "\{ \}"),
-      (tom, "POST", "/bookings/{id}/cancel", "\{ \}"),
-      (ann, "POST", "/courses/1/cancel", "\{ \}"),
-      (tom, "POST", "/courses/1/cancel", "\{ \}"),
-      (tom, "POST", "/slots", "\{\"starts_at\": \"{march(5)}\", \"minutes\": 60\}"),
-      (
-        tom,
-        "POST",
-        "/slots/weekly",
-        `{"first":"2027-03-05T10:00","zone":"UTC","minutes":60,"weeks":2}`,
-      ),
-      (tom, "DELETE", "/slots/{open}", "\{ \}"),
-    )
+  with_ann_and_tom((ann, tom) => {
+    write = each(Write.all)
+    for earlier in Write.all[..Int(write)] {
+      expect earlier.send(earlier.sender(ann, tom).client).status() < 300
+    }
 
-    expect lock_out_during(sender, client => client.call(method, path, body)).status() == 401
-    expect column(admin().get("/bookings"), "status") == "booked"
-    expect column(admin().get("/slots"), "id") == "{open}"
+    sender = if write is :cancel | :cancel_course { each(ann, tom) } else { write.sender(ann, tom) }
+    before = ["/bookings", "/slots"].map(path => admin().get(path).body)
+    expect lock_out_during(sender, client => write.send(client)).status() == 401
+    expect ["/bookings", "/slots"].map(path => admin().get(path).body) == before
   })
 }
 
@@ -120,56 +104,6 @@ test "everyone sees the tutors, and only the administrator sees every student" {
     expect column(ann.client.get("/accounts?role=tutor"), "name") == "Tom"
     expect column(tom.client.get("/accounts"), "name") == "Tom"
     expect column(admin().get("/accounts?role=student"), "name") == "Ann Bo"
-  })
-}
-
-test "an account that has used up its writes for the day can still read" {
-  set_time_limit(120s)
-  with_server(() => {
-    (tom, una) = (tutor("Tom"), tutor("Una"))
-    for _ in 0..5_000 { expect tom.client.post("/slots", "").status() == 400 }
-    expect post_slot(tom.client, march(5)).status() == 429
-    expect tom.client.get("/slots").status() == 200
-    expect post_slot(una.client, march(5)).status() == 201
-  })
-}
-
-test "a student's quota stops bookings, and not cancellations" {
-  set_time_limit(120s)
-  with_server(() => {
-    ann = student("Ann")
-    for _ in 0..5_000 { expect ann.client.post("/bookings", "").status() == 400 }
-    expect ann.book(1).status() == 429
-    expect ann.cancel(1).status() == 404
-  })
-}
-
-test "a student who kept asking for a taken slot can still cancel with notice" {
-  set_time_limit(120s)
-  with_server(() => {
-    (ann, bo, tom) = (student("Ann"), student("Bo"), tutor("Tom"))
-    (pack, _, taken) = (ann.buy(2, march(20)), bo.buy(1, march(20)), tom.offer(march(5)))
-    expect bo.book(taken).status() == 201
-    id = ann.book(tom.offer(march(2, 12))).int_at("id")
-    for _ in 1..5_000 { expect ann.book(taken).status() == 409 }
-    expect ann.cancel(id).status() == 200
-    expect credits_in(pack) == "available 03-20, available 03-20"
-  })
-}
-
-test "whatever else either side has sent that day, they can cancel a lesson" {
-  set_time_limit(5m)
-  with_server(() => {
-    (ann, tom) = (student("Ann"), tutor("Tom"))
-    (pack, id) = (ann.buy(1, march(20)), ann.book(tom.offer(march(5))).int_at("id"))
-    (sender, own_write, credit) =
-      each((ann, "/bookings", "available 03-20"), (tom, "/slots", "available 04-03"))
-
-    // Each has made one write already.
-    for _ in 1..5_000 { expect sender.client.post(own_write, "").status() == 400 }
-    expect sender.client.post(own_write, "").status() == 429
-    expect sender.cancel(id).status() == 200
-    expect credits_in(pack) == credit
   })
 }
 

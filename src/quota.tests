@@ -3,7 +3,8 @@ import tasks
 import server/scenarios { Reply }
 import server/test_db
 import ./school {
-  Person, admin, column, march, post_slot, post_term, student, tutor, with_ann_and_tom, with_server,
+  Person, Write, admin, column, credits_in, march, post_slot, post_term, student, tutor,
+  with_ann_and_tom, with_server,
 }
 
 with scenarios, Keys, keys.KeyChecks = school.fake_keys()
@@ -13,12 +14,66 @@ fn Person.offer_term(self, n: Int, weeks: Int, skip: List<Text> = []) -> Reply {
   post_term(@client, "{march(2, n)}"[..16], weeks, skip, zone: "UTC")
 }
 
+// Uses up that many of the person's writes, on a route that's for their role.
+fn Person.waste(self, writes: Int, path: Str = "/bookings") {
+  for _ in 0..writes { expect @client.post(path, "").status() == 400 }
+}
+
 // Uses up the person's writes, and returns how many there were.
 fn writes_left(person: Person, path: Str) -> Int {
   var count = 0
   while person.client.post(path, "").status() == 400 { count += 1 }
   expect person.client.post(path, "").status() == 429
   count
+}
+
+test "an account that has used up its writes for the day can still read" {
+  set_time_limit(120s)
+  with_server(() => {
+    (tom, una) = (tutor("Tom"), tutor("Una"))
+    tom.waste(5_000, "/slots")
+    expect post_slot(tom.client, march(5)).status() == 429
+    expect tom.client.get("/slots").status() == 200
+    expect post_slot(una.client, march(5)).status() == 201
+  })
+}
+
+test "a student's quota stops bookings, and not cancellations" {
+  set_time_limit(120s)
+  with_server(() => {
+    ann = student("Ann")
+    ann.waste(5_000)
+    expect ann.book(1).status() == 429
+    expect ann.cancel(1).status() == 404
+  })
+}
+
+test "a student who kept asking for a taken slot can still cancel with notice" {
+  set_time_limit(120s)
+  with_server(() => {
+    (ann, bo, tom) = (student("Ann"), student("Bo"), tutor("Tom"))
+    (pack, _, taken) = (ann.buy(2, march(20)), bo.buy(1, march(20)), tom.offer(march(5)))
+    expect bo.book(taken).status() == 201
+    id = ann.book(tom.offer(march(2, 12))).int_at("id")
+    for _ in 1..5_000 { expect ann.book(taken).status() == 409 }
+    expect ann.cancel(id).status() == 200
+    expect credits_in(pack) == "available 03-20, available 03-20"
+  })
+}
+
+test "whatever else either side has sent that day, they can cancel a lesson" {
+  set_time_limit(5m)
+  with_server(() => {
+    (ann, tom) = (student("Ann"), tutor("Tom"))
+    (pack, id) = (ann.buy(1, march(20)), ann.book(tom.offer(march(5))).int_at("id"))
+    (sender, own_write, credit) =
+      each((ann, "/bookings", "available 03-20"), (tom, "/slots", "available 04-03"))
+
+    // Each has made one write already.
+    expect writes_left(sender, own_write) == 5_000 - 1
+    expect sender.cancel(id).status() == 200
+    expect credits_in(pack) == credit
+  })
 }
 
 test "a term counts once for each slot that's saved, once if it's refused, and not if it's repeated" {
@@ -70,7 +125,7 @@ test "a course counts once for each lesson, and its previews and cancellations d
     expect ann.preview([4, 5]).status() == 200 and ann.preview([]).status() == 400
     expect ann.cancel_course(1, until: march(4)).status() == 200
     expect ann.cancel_course(9).status() == 404
-    for _ in 4..4_998 { expect ann.client.post("/courses", "").status() == 400 }
+    ann.waste(4_998 - 4, "/courses")
 
     expect ann.book_course([4, 5, 6]).status() == 429
     expect column(admin().get("/bookings"), "slot_id") == "1 2 3"
@@ -94,10 +149,6 @@ test "a move counts once, whether or not it's refused, and none is made past the
 }
 
 // ## Retries
-
-fn Person.waste(self, writes: Int) {
-  for _ in 0..writes { expect @client.post("/bookings", "").status() == 400 }
-}
 
 test "a course that used up the quota can be retried" {
   set_time_limit(5m)
@@ -128,39 +179,27 @@ test "retries leave the quota for other writes, and the last of those can be ret
   })
 }
 
-// Every write by a student or a tutor, in an order in which each succeeds.
-table Write     | by_tutor: Bool | method: Str | path: Str            | body: Str {
-  offer         | true           | "POST"      | "/slots"             | new_slot
-  offer_term    | true           | "POST"      | "/slots/weekly"      | new_term
-  withdraw      | true           | "DELETE"    | "/slots/4"           | ""
-  book          | false          | "POST"      | "/bookings"          | `{"slot_id":1}`
-  book_course   | false          | "POST"      | "/courses"           | `{"slot_ids":[2,3]}`
-  move          | false          | "POST"      | "/bookings/1/move"   | `{"slot_id":5}`
-  cancel        | false          | "POST"      | "/bookings/2/cancel" | ""
-  cancel_course | true           | "POST"      | "/courses/1/cancel"  | `{}`
-}
-
-const new_slot: Str = `{"starts_at":"2027-02-01T10:00:00Z","minutes":60}`
-const new_term: Str = `{"first":"2027-02-02T10:00","zone":"UTC","minutes":60,"weeks":2}`
-
-fn Write.send(self, ann: Person, tom: Person) -> (Int, Text) {
-  reply = (if @by_tutor { tom } else { ann }).with_key(@name).client.call(@method, @path, @body)
-  (reply.status(), reply.body)
+// Sends every write, each under a key of its own, and returns their statuses and bodies.
+fn send_all(ann: Person, tom: Person) -> List<(Int, Text)> {
+  Write.all.map(write => {
+    reply = write.send(write.sender(ann, tom).with_key(write.name).client)
+    (reply.status(), reply.body)
+  })
 }
 
 test "on every route, a retry gets its first reply and costs nothing, however much quota is left" {
   set_time_limit(5m)
   with_ann_and_tom((ann, tom) => {
-    firsts = Write.all.map(write => write.send(ann, tom))
+    firsts = send_all(ann, tom)
     expect firsts.all(((status, _)) => status < 300)
-    expect Write.all.map(write => write.send(ann, tom)) == firsts
+    expect send_all(ann, tom) == firsts
     expect writes_left(ann, "/bookings") == 5_000 - 4
     expect writes_left(tom, "/slots") == 5_000 - 3 - 4
 
     // Replies are kept for a day.
     scenarios.wait(23h, jumps: 1)
     expect (writes_left(ann, "/bookings"), writes_left(tom, "/slots")) == (0, 0)
-    expect Write.all.map(write => write.send(ann, tom)) == firsts
+    expect send_all(ann, tom) == firsts
   })
 }
 

@@ -187,3 +187,25 @@ pub fn Person.cancel_course(self, id: Int, from: Moment? = none, until: Moment? 
   if until is some(moment) { span = span.put("until", moment) }
   @client.post("/courses/{id}/cancel", span.finish())
 }
+
+// Every route by which a student or a tutor writes. In `with_ann_and_tom`, each of these succeeds
+// after those above it. A body is never empty, so that it can be sent slowly.
+pub table Write | by_tutor: Bool | method: Str | path: Str            | body: Str {
+  offer         | true           | "POST"      | "/slots"             | new_slot
+  offer_term    | true           | "POST"      | "/slots/weekly"      | new_term
+  withdraw      | true           | "DELETE"    | "/slots/4"           | `{ }`
+  book          | false          | "POST"      | "/bookings"          | `{"slot_id":1}`
+  book_course   | false          | "POST"      | "/courses"           | `{"slot_ids":[2,3]}`
+  move          | false          | "POST"      | "/bookings/1/move"   | `{"slot_id":5}`
+  cancel        | false          | "POST"      | "/bookings/2/cancel" | `{ }`
+  cancel_course | true           | "POST"      | "/courses/1/cancel"  | `{ }`
+}
+
+const new_slot: Str = `{"starts_at":"2027-02-01T10:00:00Z","minutes":60}`
+const new_term: Str = `{"first":"2027-02-02T10:00","zone":"UTC","minutes":60,"weeks":2}`
+
+pub fn Write.sender(self, ann: Person, tom: Person) -> Person {
+  if @by_tutor { tom } else { ann }
+}
+
+pub fn Write.send(self, client: TestClient) -> Reply { client.call(@method, @path, @body) }
