@@ -6,7 +6,7 @@ import server/test_db
 import ./main
 import ./rules { Status }
 import ./school {
-  admin, credits_in, march, run_sql, skip_to, student, tutor, with_server, with_token,
+  admin, credits_in, march, run_sql, skip_to, student, tutor, utc, with_server, with_token,
 }
 
 with scenarios, Keys, keys.KeyChecks = school.fake_keys()
@@ -19,12 +19,29 @@ fn outcome_of_all(statements: [Sql]) -> Text {
 
 fn outcome(statement: Sql) -> Text { outcome_of_all([statement]) }
 
-fn force_booking(student_id: Int, slot_id: Int, credit_id: Int) -> Text {
-  outcome("""
-    insert into booking (slot_id, student_id, tutor_id, starts_at, ends_at, pack_id, credit_id, booked_at)
-    select slot.id, {student_id}, tutor_id, starts_at, ends_at, pack_id, credit.id, now()
+// It names `course_id` only if there's a course, since the first release had no such column.
+fn new_booking(
+  student_id: Int,
+  slot_id: Int,
+  credit_id: Int,
+  booked_at: Moment = march(1),
+  status: Status = :booked,
+  canceled_at: Moment? = none,
+  course_id: Int? = none,
+) -> Sql {
+  course_column: Sql = if course_id is none { "" } else { ", course_id" }
+  course_value: Sql = if course_id is some(id) { ", {id}" } else { "" }
+  """
+    insert into booking (slot_id, student_id, tutor_id, starts_at, ends_at, pack_id, credit_id,
+      booked_at, status, canceled_at {course_column})
+    select slot.id, {student_id}, tutor_id, starts_at, ends_at, pack_id, credit.id,
+      {booked_at}, {status}, {canceled_at} {course_value}
     from slot, credit where slot.id = {slot_id} and credit.id = {credit_id}
-    """)
+    """
+}
+
+fn force_booking(student_id: Int, slot_id: Int, credit_id: Int) -> Text {
+  outcome(new_booking(student_id, slot_id, credit_id))
 }
 
 test "the database refuses writes that would break the rules" {
@@ -133,16 +150,12 @@ test "the database only saves a cancellation that fits its notice" {
 test "the database won't add a booking that's already canceled" {
   with_server(() => {
     (ann, tom) = (student("Ann"), tutor("Tom"))
-    (pack, _) = (ann.buy(1, march(10)), tom.offer(march(5)))
+    (pack, slot) = (ann.buy(1, march(10)), tom.offer(march(5)))
     status = each(Status.canceled_late, Status.canceled_with_notice)
-    at = each(march(2), march(4, 12), march(6))
-    expect outcome("""
-      insert into booking (slot_id, student_id, tutor_id, starts_at, ends_at, pack_id, credit_id,
-        booked_at, status, canceled_at)
-      select slot.id, student_id, tutor_id, starts_at, ends_at, pack_id, credit.id, now(), {status}, {at}
-      from slot, credit
-      """)
-      .contains("booking_begins_booked")
+    canceled_at = each(march(2), march(4, 12), march(6))
+    expect outcome(
+      new_booking(ann.id, slot, credit_id: 1, status: status, canceled_at: canceled_at)
+    ).contains("booking_begins_booked")
     expect credits_in(pack) == "available 03-10"
   })
 }
@@ -218,11 +231,7 @@ test "the database lets only a move pass over an older credit, and only one that
     ] {
       statements: List<Sql> = [
         "update booking set status = 'canceled_with_notice', canceled_at = {march(2)} where id = 2",
-        """
-          insert into booking (slot_id, student_id, tutor_id, starts_at, ends_at, pack_id, credit_id, booked_at)
-          select slot.id, student_id, tutor_id, starts_at, ends_at, pack_id, credit.id, {booked_at}
-          from slot, credit where slot.id = {slot} and credit.id = {credit}
-          """,
+        new_booking(ann.id, slot, credit, booked_at),
       ]
 
       expect outcome_of_all(statements).contains(expected)
@@ -233,20 +242,14 @@ test "the database lets only a move pass over an older credit, and only one that
 test "the database keeps a lesson in the course that it began in, with the same two people" {
   with_server(() => {
     (ann, bo, tom, una) = (student("Ann"), student("Bo"), tutor("Tom"), tutor("Una"))
-    _ = (ann.buy(1, march(10)), tom.offer(march(5)))
+    (_, slot) = (ann.buy(1, march(10)), tom.offer(march(5)))
     for (pupil, teacher) in [(bo, tom), (ann, una), (ann, tom)] {
       expect outcome("insert into course (student_id, tutor_id) values ({pupil.id}, {teacher.id})")
         == "saved"
     }
 
     for (course, expected) in [(1, "in_own_course"), (2, "in_own_course"), (3, "saved")] {
-      expect outcome("""
-        insert into booking (slot_id, student_id, tutor_id, starts_at, ends_at, pack_id, credit_id,
-          booked_at, course_id)
-        select slot.id, student_id, tutor_id, starts_at, ends_at, pack_id, credit.id, now(), {course}
-        from slot, credit
-        """)
-        .contains(expected)
+      expect outcome(new_booking(ann.id, slot, credit_id: 1, course_id: course)).contains(expected)
     }
 
     // Another rule refuses any update that isn't a cancellation.
@@ -258,24 +261,31 @@ test "the database keeps a lesson in the course that it began in, with the same 
   })
 }
 
+// The first release had ten migrations, of which the last is `index_for_expiring_credits`.
+const first_release_steps = 10
+
 // As the first release would leave them. Tom has canceled twice, and offered the same time again.
-const first_release_rows: Sql = """
-  insert into account (name, role) values ('Ann', 'student'), ('Tom', 'tutor');
-  insert into pack (student_id, issued_at, expires_at) values (1, '2027-02-01Z', '2027-03-10Z');
-  insert into credit (pack_id, student_id, expires_at)
-  values (1, 1, '2027-04-07Z'), (1, 1, '2027-03-10Z');
-  insert into slot (tutor_id, starts_at, ends_at, is_withdrawn)
-  select 2, '2027-03-05Z', '2027-03-05 01:00Z', n < 3 from generate_series(1, 3) n;
-  insert into booking (slot_id, student_id, tutor_id, starts_at, ends_at, pack_id, credit_id,
-    booked_at, status, canceled_at)
-  select id, 1, 2, starts_at, ends_at, 1, case when is_withdrawn then 1 else 2 end, '2027-02-02Z',
-    case when is_withdrawn then 'canceled_by_tutor' else 'booked' end,
-    case when is_withdrawn then timestamptz '2027-02-03Z' end
-  from slot order by id
-  """
+fn first_release_rows() -> List<Sql> {
+  (ann, extended, spent) = (1, 1, 2)
+  (booked_at, canceled_at) = (utc("02-02T00:00"), utc("02-03T00:00"))
+  [
+    """
+      insert into account (name, role) values ('Ann', 'student'), ('Tom', 'tutor');
+      insert into pack (student_id, issued_at, expires_at) values (1, '2027-02-01Z', '2027-03-10Z');
+      insert into credit (pack_id, student_id, expires_at)
+      values (1, 1, '2027-04-07Z'), (1, 1, '2027-03-10Z');
+      insert into slot (tutor_id, starts_at, ends_at, is_withdrawn)
+      select 2, '2027-03-05Z', '2027-03-05 01:00Z', n < 3 from generate_series(1, 3) n
+      """,
+    new_booking(ann, slot_id: 1, extended, booked_at, :canceled_by_tutor, canceled_at),
+    new_booking(ann, slot_id: 2, extended, booked_at, :canceled_by_tutor, canceled_at),
+    new_booking(ann, slot_id: 3, spent, booked_at),
+  ]
+}
 
 test "the later rules can be added to a database that the first release has used" {
-  test_db.run(main.main, Migrations.steps[..10], inserts: [first_release_rows], () => {
+  first_release = Migrations.steps[..first_release_steps]
+  test_db.run(main.main, first_release, inserts: first_release_rows(), () => {
     expect credits_in(1) == "available 04-07, spent 03-10"
     expect admin().get("/bookings/3").json_at("course_id") == "null"
     tom = with_token("Tom", admin().post("/accounts/2/token", "").text_at("token"))

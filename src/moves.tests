@@ -30,7 +30,7 @@ fn with_slots(scene: fn(Person, Person, Person)) {
 }
 
 // The same, once Ann has that many credits and has booked A, and Bob has one.
-fn with_lesson(credits: Int, scene: fn(Person, Person, Person)) {
+fn with_single_booking(credits: Int, scene: fn(Person, Person, Person)) {
   with_slots((ann, bob, tom) => {
     _ = (ann.buy(credits, utc("06-01T00:00")), bob.buy(1, utc("06-01T00:00")))
     expect ann.book(a).int_at("id") == lesson
@@ -51,7 +51,7 @@ fn lessons_of(person: Person) -> Text {
 fn refusal(reply: Reply) -> Text { "{reply.status()} {reply.text_at("code")}" }
 
 test "a move cancels the old lesson, and books the new one on the same credit" {
-  with_lesson(1, (ann, _, _) => {
+  with_single_booking(1, (ann, _, _) => {
     moved = ann.move(lesson, b)
     id = moved.int_at("id")
     expect moved.status() == 201 and id != lesson and moved.json_at("course_id") == "null"
@@ -69,7 +69,7 @@ test "a move cancels the old lesson, and books the new one on the same credit" {
 
 // A scene can't skip to an exact instant, so it's rules.tests that has that.
 test "a lesson can be moved until 24 hours before it starts" {
-  with_lesson(1, (ann, _, _) => {
+  with_single_booking(1, (ann, _, _) => {
     skip_to(utc("01-11T16:00") - 2ms)
     expect ann.move(lesson, b).status() == 201
     expect lessons_of(ann) == "{a} canceled_with_notice, {b} booked"
@@ -77,7 +77,7 @@ test "a lesson can be moved until 24 hours before it starts" {
 }
 
 test "any later, a move is refused before its slot is looked at, and forfeits nothing" {
-  with_lesson(1, (ann, _, _) => {
+  with_single_booking(1, (ann, _, _) => {
     for (at, code) in [(utc("01-11T16:00") + 1s, "too_late"), (utc("01-12T16:00"), "started")] {
       skip_to(at)
       for slot in [b, e, 99] { expect refusal(ann.move(lesson, slot)) == "409 {code}" }
@@ -87,7 +87,7 @@ test "any later, a move is refused before its slot is looked at, and forfeits no
 }
 
 test "a move to a slot that's taken, missing or another tutor's changes nothing" {
-  with_lesson(1, (ann, bob, tom) => {
+  with_single_booking(1, (ann, bob, tom) => {
     expect bob.book(b).status() == 201 and tom.client.delete("/slots/{c}").status() == 204
     for slot in [b, a] { expect refusal(ann.move(lesson, slot)) == "409 slot_taken" }
     for slot in [c, 99] { expect ann.move(lesson, slot).status() == 404 }
@@ -97,7 +97,7 @@ test "a move to a slot that's taken, missing or another tutor's changes nothing"
 }
 
 test "only a lesson's student can move it" {
-  with_lesson(1, (ann, bob, tom) => {
+  with_single_booking(1, (ann, bob, tom) => {
     expect bob.move(lesson, b).status() == 404 and ann.move(99, b).status() == 404
     for client in [tom.client, admin()] {
       for id in [lesson, 99] { expect post_move(client, id, b).status() == 403 }
@@ -108,7 +108,7 @@ test "only a lesson's student can move it" {
 }
 
 test "a lesson can't be moved to a time when its student has another" {
-  with_lesson(2, (ann, _, _) => {
+  with_single_booking(2, (ann, _, _) => {
     expect ann.book(e).status() == 201
     expect refusal(ann.move(lesson, b)) == "409 student_busy"
     expect refusal(ann.move(lesson, e)) == "400 mixed_tutors"
@@ -117,7 +117,7 @@ test "a lesson can't be moved to a time when its student has another" {
 }
 
 test "a lesson can be moved to a slot that's about to start, but not to one that has" {
-  with_lesson(1, (ann, _, tom) => {
+  with_single_booking(1, (ann, _, tom) => {
     (id, next) = (ann.move(lesson, d).int_at("id"), tom.offer(utc("01-12T17:00")))
     skip_to(utc("01-12T16:00"))
     expect refusal(ann.move(id, a)) == "409 started"
@@ -128,7 +128,7 @@ test "a lesson can be moved to a slot that's about to start, but not to one that
 // ## Which credit pays
 
 test "a moved lesson keeps its credit, though an older one that expires with it is unused" {
-  with_lesson(2, (ann, _, _) => {
+  with_single_booking(2, (ann, _, _) => {
     second = ann.book(c).int_at("id")
     expect ann.cancel(lesson).status() == 200
     expect ann.move(second, d).int_at("credit_id") == 2
@@ -137,7 +137,7 @@ test "a moved lesson keeps its credit, though an older one that expires with it 
 }
 
 test "a moved lesson takes a credit that expires sooner than its own, if that's valid then" {
-  with_lesson(1, (ann, _, _) => {
+  with_single_booking(1, (ann, _, _) => {
     sooner = ann.buy(1, utc("01-19T16:00"))
     moved = ann.move(lesson, c)
     expect moved.int_at("pack_id") == pack
@@ -160,7 +160,7 @@ test "a lesson can only be moved past its credit's expiration if another credit 
 
 // The access test can't try this of a request that only works once.
 test "whichever credit pays, a move changes no account, pack or credit" {
-  with_lesson(1, (ann, _, _) => {
+  with_single_booking(1, (ann, _, _) => {
     _ = ann.buy(1, utc("01-19T16:00"))
     before = rows_to_leave_alone()
     expect ann.move(lesson, each(b, c)).status() == 201
@@ -294,7 +294,7 @@ test "a full course's move is refused for its lesson first, and another course i
 // ## Races and failures
 
 test "when two students move to one slot at once, the one who's refused keeps their lesson" {
-  with_lesson(1, (ann, bob, _) => {
+  with_single_booking(1, (ann, bob, _) => {
     (students, ids, from) = ([ann, bob], [lesson, bob.book(c).int_at("id")], [a, c])
     replies = simulate(only: [], () => tasks.map_index(2, i => students[i].move(ids[i], b)))
     (winner, loser) = if replies[0].status() == 201 { (0, 1) } else { (1, 0) }
@@ -306,7 +306,7 @@ test "when two students move to one slot at once, the one who's refused keeps th
 }
 
 test "of two moves of one lesson at once, only one happens" {
-  with_lesson(each(1, 2), (ann, _, _) => {
+  with_single_booking(each(1, 2), (ann, _, _) => {
     to = [b, d]
     replies = simulate(only: [], () => tasks.map_index(2, i => ann.move(lesson, to[i])))
     (winner, loser) = if replies[0].status() == 201 { (0, 1) } else { (1, 0) }
@@ -334,7 +334,7 @@ test "a lesson that's moved while its course is canceled doesn't escape the canc
 
 test "whatever fails, a move happens whole or not at all, and retries make it once" {
   set_time_limit(5m)
-  with_lesson(1, (ann, _, _) => {
+  with_single_booking(1, (ann, _, _) => {
     retrying = ann.with_key("move")
     moved = "{a} canceled_with_notice, {b} booked"
     simulate(() => { _ = retrying.move(lesson, b) })

@@ -9,7 +9,7 @@ import ./school { Person, admin, credits_in, run_sql, skip_to, utc, with_ann_and
 with scenarios, Keys, keys.KeyChecks = school.fake_keys()
 
 // Ann's lesson is booking 1, in course 1. It starts at 01-12T16:00.
-fn with_lesson(scene: fn(Person, Person)) {
+fn with_course_of_one(scene: fn(Person, Person)) {
   with_ann_and_tom((ann, tom) => {
     expect ann.book_course([1]).status() == 201
     scene(ann, tom)
@@ -48,7 +48,7 @@ fn is_canceled_at(lesson: Reply, sent_at: Moment) -> Bool {
 }
 
 test "a request with enough notice isn't made late by a database that's held up" {
-  with_lesson((ann, _) => {
+  with_course_of_one((ann, _) => {
     (action, stage) = (each(Action.all), each(Stage.all))
     skip_to(utc("01-11T16:00") - 2s)
     sent_at = Clock.now()
@@ -89,7 +89,7 @@ test "however its path is spelled, a cancellation or a move that reaches its rou
 }
 
 test "a request whose body is sent after the deadline is late, though its headers weren't" {
-  with_lesson((ann, _) => {
+  with_course_of_one((ann, _) => {
     action = each(Action.all)
     skip_to(utc("01-11T16:00") - 2s)
     reply = action.send_over(ann.client, 4s)
@@ -111,7 +111,7 @@ test "a request is judged when its last byte arrives, however long it or the ser
   stage: Stage,
   held: Seconds,
 ) {
-  with_lesson((ann, tom) => {
+  with_course_of_one((ann, tom) => {
     (caller, deadline, status) = if by_tutor and action != :move {
       (tom, utc("01-12T16:00"), "canceled_by_tutor")
     } else {
@@ -128,9 +128,9 @@ test "a request is judged when its last byte arrives, however long it or the ser
   })
 }
 
-test "a request isn't made late by waiting behind more than the server will run at once" {
+test "a request isn't made late by a crowd of other requests that are waiting for the database" {
   set_time_limit(120s)
-  with_lesson((ann, tom) => {
+  with_course_of_one((ann, tom) => {
     action = each(Action.all)
     skip_to(utc("01-11T16:00") - 2s)
     sent_at = Clock.now() + 1s
@@ -152,7 +152,7 @@ test "a request isn't made late by waiting behind more than the server will run 
 
 // These sign in once their body has arrived, so a slow body doesn't reach the token's second check.
 test "a request that has signed in isn't saved if its token is replaced before its transaction" {
-  with_lesson((ann, tom) => {
+  with_course_of_one((ann, tom) => {
     action = each(Action.all)
     reply = held_up(:after_sign_in, 2s, () => {
       // Tom's requests take every connection that a transaction may use.
@@ -174,7 +174,7 @@ test "a request that has signed in isn't saved if its token is replaced before i
 
 test "a crowd excuses no request that arrives late while it's still waiting, or after it has gone" {
   set_time_limit(120s)
-  with_lesson((ann, tom) => {
+  with_course_of_one((ann, tom) => {
     delay = each(3s, 6s)
     skip_to(utc("01-11T16:00") - 2s)
     sent_at = Clock.now() + delay

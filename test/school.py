@@ -31,8 +31,9 @@ def send(token, method, path, body=None, copy=0):
 
 
 def call(token, method, path, body=None, copy=0):
+    """Returns the JSON of a request that has to succeed."""
     status, reply = send(token, method, path, body, copy)
-    assert status < 300 or status == 409, (path, status, reply)
+    assert status < 300, (path, status, reply)
     return reply
 
 

@@ -14,9 +14,11 @@ def credits_in(pack):
 
 
 def post_at_once(posts):
-    """Sends each (token, path, body), to the two copies in turn."""
+    """Sends each (token, path, body), to the two copies in turn. Those that lose a race get 409."""
     with ThreadPoolExecutor(len(posts)) as pool:
-        return list(pool.map(lambda i: call(posts[i][0], "POST", *posts[i][1:], i), range(len(posts))))
+        replies = list(pool.map(lambda i: send(posts[i][0], "POST", *posts[i][1:], i), range(len(posts))))
+    assert all(status < 300 or status == 409 for status, _ in replies), replies
+    return [reply for _, reply in replies]
 
 
 def send_pair(turn, first, second):
