@@ -12,6 +12,7 @@ import server/row_ids { Id }
 import server/tables
 import server/verbs { NoDatabase }
 import ./arrival { SignIns }
+import ./counted_routes
 import ./quota
 import ./rules { Side }
 
@@ -122,7 +123,7 @@ pub Student is verbs.Caller<Identity> {
   }
 }
 
-pub Student is quota.Charged {
+pub Student is counted_routes.Charged {
   fn account(by: SignedIn<Identity>) -> Text { account_key(by.id) }
 }
 
@@ -144,7 +145,7 @@ pub Mover is verbs.Caller<Identity> {
   }
 }
 
-pub Mover is quota.Charged {
+pub Mover is counted_routes.Charged {
   fn account(by: SignedIn<Identity>) -> Text { account_key(by.id) }
 }
 
@@ -176,7 +177,7 @@ pub Tutor is verbs.Caller<Identity> {
   }
 }
 
-pub Tutor is quota.Charged {
+pub Tutor is counted_routes.Charged {
   fn account(by: SignedIn<Identity>) -> Text { account_key(by.id) }
 }
 

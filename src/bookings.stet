@@ -9,17 +9,17 @@ import server/owned
 import server/row
 import server/verbs { Verbs }
 import ./access { Mover, Party, Student, User }
+import ./counted_routes
 import ./packs
-import ./quota
 import ./rules
 import ./slots { Slot }
 
 pub fn add_routes(edit router: http.Router<access.Identity>) {
-  quota.add_route(edit router, "POST /bookings", book)
+  counted_routes.add(edit router, "POST /bookings", book)
   router.read("GET /bookings", list_bookings)
   router.query("GET /bookings/:id", show_booking)
   router.change("POST /bookings/:id/cancel", cancel)
-  quota.add_route(edit router, "POST /bookings/:id/move", move)
+  counted_routes.add(edit router, "POST /bookings/:id/move", move)
 }
 
 pub data Booking is Json, Row {

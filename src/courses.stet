@@ -8,14 +8,15 @@ import server/http { Created }
 import server/row
 import server/verbs { Verbs }
 import ./access { Party, Previewer, Student, User }
+import ./batches
 import ./bookings { Booking }
+import ./counted_routes
 import ./packs
-import ./quota
 import ./rules
 import ./slots { Slot }
 
 pub fn add_routes(edit router: http.Router<access.Identity>) {
-  quota.add_batch_route(edit router, "POST /courses", book)
+  counted_routes.add_batch(edit router, "POST /courses", book)
   router.query("POST /courses/preview", preview)
   router.query("GET /courses/:id", show_course)
   router.change("POST /courses/:id/cancel", cancel)
@@ -29,7 +30,7 @@ type SlotIds = List<Int>
 
 data NewCourse is Json { slot_ids: SlotIds }
 
-NewCourse is quota.Batch {
+NewCourse is batches.Batch {
   fn count(self) -> Int { @slot_ids.size }
 }
 

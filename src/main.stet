@@ -17,6 +17,7 @@ import ./database
 import ./packs
 import ./quota
 import ./reports
+import ./retries
 import ./slots
 
 // Only these functions write to the school's tables.
@@ -37,7 +38,7 @@ claim never uses bookings.save_cancellation except [bookings.cancel_at, bookings
 claim never uses bookings.cancel_at except [bookings.cancel, courses.cancel]
 
 // No route charges the quota without first looking for a saved reply.
-claim before quota.charge_request(_) inside quota.charge_unless_retried { true }
+claim before quota.charge_request(_) inside retries.answer_or_run { true }
 
 // A student's or a tutor's write is made as the person whose token was checked in its transaction,
 // and in that person's role.

@@ -9,14 +9,15 @@ import server/http { Created }
 import server/owned
 import server/verbs { Verbs }
 import ./access { Tutor, User }
-import ./quota
+import ./batches
+import ./counted_routes
 import ./terms
 
 pub fn add_routes(edit router: http.Router<access.Identity>) {
-  quota.add_route(edit router, "POST /slots", offer_slot)
-  quota.add_batch_route(edit router, "POST /slots/weekly", offer_term)
+  counted_routes.add(edit router, "POST /slots", offer_slot)
+  counted_routes.add_batch(edit router, "POST /slots/weekly", offer_term)
   router.read("GET /slots", list_open_slots)
-  quota.add_route(edit router, "DELETE /slots/:id", withdraw_slot)
+  counted_routes.add(edit router, "DELETE /slots/:id", withdraw_slot)
 }
 
 pub data Slot is Json, Row { id: Int, tutor_id: Int, starts_at: Moment, ends_at: Moment }
@@ -55,7 +56,7 @@ data NewTerm is Json {
   skip: List<time.Date>?,
 }
 
-NewTerm is quota.Batch {
+NewTerm is batches.Batch {
   fn count(self) -> Int { @weeks - Set.of(@skip else []).size }
 }
 
