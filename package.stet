@@ -9,5 +9,5 @@ limits src/main.stet
   only src/access may use server/tables
   nobody may use db.unchecked
 
-  // So that no route for students or tutors skips the checks of the callers in src/access.
+  // So that no route for students or tutors skips the checks of the callers in src/callers.
   nobody may use http.SignedIn.admit, http.IfSignedIn.admit, http.MaybeStaff.admit

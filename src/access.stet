@@ -1,213 +1,11 @@
-// Who is calling, and which rows they may reach. A statement can only take a table from one of
-// these functions, so a handler can't forget whose rows it's reading.
+// Which rows each caller may reach. A statement can only take a table from one of these functions,
+// so a handler can't forget whose rows it's reading.
 
-import error
-import json { Json }
-import keys
 import sql { Row }
-import server/auth
 import server/db { Tx }
-import server/http { SignedIn, Staff }
 import server/row_ids { Id }
 import server/tables
-import server/verbs { NoDatabase }
-import ./arrival { SignIns }
-import ./counted_routes
-import ./quota
-import ./rules { Side }
-
-// ## Callers
-
-// The library ranks roles by position, and takes any from `admin` on for staff, so keep that last.
-pub type Role = student | tutor | admin
-pub Role is Json
-pub Role is Row
-
-pub type Admin = Staff<Identity>
-
-pub type Who = student(Int) | tutor(Int) | admin
-
-// Who signed in, and with which stored token. Only a request that `is_timed` has `arrived_at`.
-pub type Identity { who: Who, token_hash: [u8; 32]?, arrived_at: Moment? }
-
-// The quota and the stored replies go by this, so they outlast a token.
-fn account_key(identity: Identity) -> Text {
-  match identity.who {
-    :student(id) | :tutor(id) => "{id}"
-    :admin => "admin"
-  }
-}
-
-data TokenOwner is Row { id: Int, role: Role }
-
-// A cancellation or a move is judged at the instant that all of it has arrived.
-fn is_timed(request: http.Request) -> Bool {
-  request.path.ends_with("/cancel") or request.path.ends_with("/move")
-}
-
-fn arrival_of(identity: Identity) -> Moment {
-  identity.arrived_at else panic("`is_timed` covers each route that takes a Party or a Mover")
-}
-
-// The administrator has no account, and their token is a setting. Every other token is stored, as
-// its hash.
-pub fn sign_in(request: http.SignInRequest, admin_token: keys.Key) -> auth.SignIn<Identity> {
-  // The clock is read after any wait for the caller, and before any wait for the database.
-  // Returning `:down` here has the library read the body, and then call this again.
-  var arrived_at: Moment? = none
-  if is_timed(request.without_body()) {
-    if request.with_body() is none { return :down }
-    arrived_at = SignIns.arrival(Clock.now())
-  }
-
-  _counted = SignIns.begin(Clock.now())
-  proof = auth.verify_key("ADMIN_TOKEN", request.bearer(), admin_token) catch e {
-    return auth.key_unavailable(e)
-  }
-
-  if proof is not none {
-    admin = Identity { who: :admin, token_hash: none, arrived_at }
-    return auth.by_proof_lookup_with_id(proof, _ => :found(admin, Int(Role.admin)), account_key)
-  }
-
-  auth.by_hash_with_id(request.bearer(), hash => {
-    owner = Accounts.whole().find_by_token<TokenOwner>("token_hash", hash) else return :unknown
-    who: Who = match owner.role {
-      :student => :student(owner.id)
-      :tutor => :tutor(owner.id)
-      :admin => panic("the account table only has students and tutors")
-    }
-
-    :found(Identity { who, token_hash: hash, arrived_at }, Int(owner.role))
-  }, account_key)
-}
-
-// A token may be replaced after sign-in, while its request waits for its body or its turn. So a
-// write asks again, in its own transaction. The row isn't locked, or a flood of requests with a
-// stolen token could hold up its replacement.
-fn still_signed_in(edit tx: Tx, identity: Identity) -> Who {
-  if identity.token_hash is some(hash)
-      and tx.one<Int>("select id from {Accounts.rows()} where token_hash = {hash}") is none {
-    fail error.new(401, "That token has been replaced.")
-  }
-
-  identity.who
-}
-
-// Anyone who's signed in. A route that writes has to take one of the other callers.
-pub check User { pub who: Who }
-
-pub User is verbs.Caller<Identity> {
-  checks = []
-  may_write = false
-  fn admit(take by: SignedIn<Identity>, _given: (), edit _tx: NoDatabase) -> User {
-    User { who: by.id.who }
-  }
-}
-
-pub fn admin_as_user(_: Admin) -> User { User { who: :admin } }
-
-pub check Student { pub id: Int }
-
-pub Student is verbs.Caller<Identity> {
-  checks = ["student"]
-
-  fn enter(by: SignedIn<Identity>, _request: http.Request) {
-    quota.charge_request(account_key(by.id))
-  }
-
-  fn admit(take by: SignedIn<Identity>, _given: (), edit tx: Tx) -> Student {
-    :student(id) =
-      still_signed_in(edit tx, by.id) else fail error.forbidden("Only a student can do that.")
-    Student { id }
-  }
-}
-
-pub Student is counted_routes.Charged {
-  fn account(by: SignedIn<Identity>) -> Text { account_key(by.id) }
-}
-
-pub fn Student.as_user(self) -> User { User { who: :student(@id) } }
-
-// A student who moves a lesson, and when their whole request arrived.
-pub check Mover { pub student: Student, pub arrived_at: Moment }
-
-pub Mover is verbs.Caller<Identity> {
-  checks = ["student"]
-
-  fn enter(by: SignedIn<Identity>, _request: http.Request) {
-    quota.charge_request(account_key(by.id))
-  }
-
-  fn admit(take by: SignedIn<Identity>, given: (), edit tx: Tx) -> Mover {
-    arrived_at = arrival_of(by.id)
-    Mover { student: Student.admit(by, given, edit tx), arrived_at }
-  }
-}
-
-pub Mover is counted_routes.Charged {
-  fn account(by: SignedIn<Identity>) -> Text { account_key(by.id) }
-}
-
-// A student who asks what a booking would do. That saves nothing, so there's no quota on it.
-pub check Previewer { pub student: Student }
-
-pub Previewer is verbs.Caller<Identity> {
-  checks = ["student"]
-  may_write = false
-  fn admit(take by: SignedIn<Identity>, _given: (), edit _tx: NoDatabase) -> Previewer {
-    :student(id) = by.id.who else fail error.forbidden("Only a student can do that.")
-    Previewer { student: Student { id } }
-  }
-}
-
-pub check Tutor { pub id: Int }
-
-pub Tutor is verbs.Caller<Identity> {
-  checks = ["tutor"]
-
-  fn enter(by: SignedIn<Identity>, _request: http.Request) {
-    quota.charge_request(account_key(by.id))
-  }
-
-  fn admit(take by: SignedIn<Identity>, _given: (), edit tx: Tx) -> Tutor {
-    :tutor(id) =
-      still_signed_in(edit tx, by.id) else fail error.forbidden("Only a tutor can do that.")
-    Tutor { id }
-  }
-}
-
-pub Tutor is counted_routes.Charged {
-  fn account(by: SignedIn<Identity>) -> Text { account_key(by.id) }
-}
-
-// A student or a tutor who cancels a lesson, and when their whole request arrived. There's no quota
-// on that, since it adds no booking or slot, and a student who had to wait could lose their credit.
-pub check Party { pub side: Side, pub id: Int, pub arrived_at: Moment }
-
-pub Party is verbs.Caller<Identity> {
-  checks = ["student or tutor"]
-  fn admit(take by: SignedIn<Identity>, _given: (), edit tx: Tx) -> Party {
-    arrived_at = arrival_of(by.id)
-    match still_signed_in(edit tx, by.id) {
-      :student(id) => Party { side: :student, id, arrived_at }
-      :tutor(id) => Party { side: :tutor, id, arrived_at }
-      :admin => fail error.forbidden("Only a student or a tutor can do that.")
-    }
-  }
-}
-
-pub fn Mover.as_party(self) -> Party {
-  Party { side: :student, id: @student.id, arrived_at: @arrived_at }
-}
-
-pub fn Party.as_user(self) -> User {
-  User { who: if @side == :student { :student(@id) } else { :tutor(@id) } }
-}
-
-pub fn Party.as_tutor(self) -> Tutor? {
-  if @side == :tutor { Tutor { id: @id } } else { none }
-}
+import ./callers { Admin, Party, Role, Student, Tutor, User }
 
 // ## Accounts
 
@@ -236,6 +34,17 @@ pub fn visible_accounts(user: User) -> sql.Rows<Accounts> {
     )
     :admin => accounts
   }
+}
+
+pub data TokenOwner is Row { id: Int, role: Role }
+
+pub fn token_owner(hash: [u8; 32]) -> TokenOwner? {
+  Accounts.whole().find_by_token<TokenOwner>("token_hash", hash)
+}
+
+// The row isn't locked, or a flood of requests with a stolen token could hold up its replacement.
+pub fn is_token_current(edit tx: Tx, hash: [u8; 32]) -> Bool {
+  tx.one<Int>("select id from {Accounts.rows()} where token_hash = {hash}") is not none
 }
 
 // ## Packs and their credits

@@ -9,9 +9,10 @@ import server/owned
 import server/row
 import server/row_ids { Id }
 import server/verbs { Verbs }
-import ./access { Accounts, Admin, Role, User }
+import ./access { Accounts }
+import ./callers { Admin, Role, User }
 
-pub fn add_routes(edit router: http.Router<access.Identity>) {
+pub fn add_routes(edit router: http.Router<callers.Identity>) {
   router.change("POST /accounts", add_account)
   router.read("GET /accounts", list_accounts)
   router.query("GET /me", show_own_account)

@@ -8,13 +8,14 @@ import server/http { Created }
 import server/owned
 import server/row
 import server/verbs { Verbs }
-import ./access { Mover, Party, Student, User }
+import ./access
+import ./callers { Mover, Party, Student, User }
 import ./counted_routes
 import ./packs
 import ./rules
 import ./slots { Slot }
 
-pub fn add_routes(edit router: http.Router<access.Identity>) {
+pub fn add_routes(edit router: http.Router<callers.Identity>) {
   counted_routes.add(edit router, "POST /bookings", book)
   router.read("GET /bookings", list_bookings)
   router.query("GET /bookings/:id", show_booking)

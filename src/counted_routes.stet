@@ -9,8 +9,8 @@ import server/marks
 import server/repeats
 import server/row_ids { Searchable }
 import server/verbs { Caller, Outcome }
-import ./access { Identity }
 import ./batches { Batch }
+import ./callers { Identity }
 import ./quota
 import ./retries
 

@@ -7,15 +7,16 @@ import server/db { Tx }
 import server/http { Created }
 import server/row
 import server/verbs { Verbs }
-import ./access { Party, Previewer, Student, User }
+import ./access
 import ./batches
 import ./bookings { Booking }
+import ./callers { Party, Previewer, Student, User }
 import ./counted_routes
 import ./packs
 import ./rules
 import ./slots { Slot }
 
-pub fn add_routes(edit router: http.Router<access.Identity>) {
+pub fn add_routes(edit router: http.Router<callers.Identity>) {
   counted_routes.add_batch(edit router, "POST /courses", book)
   router.query("POST /courses/preview", preview)
   router.query("GET /courses/:id", show_course)

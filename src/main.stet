@@ -1,6 +1,6 @@
 // A tutoring school's API, where students book tutors with lesson credits that expire. Any number
-// of copies can share the database. database.stet has the tables, and access.stet says who may
-// reach which rows.
+// of copies can share the database. database.stet has the tables, callers.stet says who is calling,
+// and access.stet says which rows they may reach.
 
 import cores
 import keys
@@ -9,9 +9,9 @@ import system
 import server/config
 import server/db { Db }
 import server/http
-import ./access { Role, Who }
 import ./accounts
 import ./bookings
+import ./callers { Role, Who }
 import ./courses
 import ./database
 import ./packs
@@ -43,28 +43,28 @@ claim before quota.charge_request(_) inside retries.answer_or_run { true }
 // A student's or a tutor's write is made as the person whose token was checked in its transaction,
 // and in that person's role.
 claim before bookings.save_booking(_, student, _, _, _, _) inside db.change {
-  access.still_signed_in returned :student(student.id)
+  callers.still_signed_in returned :student(student.id)
 }
 
 claim before courses.save_course(_, student, _) inside db.change {
-  access.still_signed_in returned :student(student.id)
+  callers.still_signed_in returned :student(student.id)
 }
 
 claim before bookings.save_cancellation(_, party, _, _, _, _) inside db.change {
-  any access.still_signed_in(_, _) returned who {
+  any callers.still_signed_in(_, _) returned who {
     who == if party.side == :student { Who.student(party.id) } else { Who.tutor(party.id) }
   }
 }
 
 claim before slots.offer(_, tutor, _, _) inside db.change {
-  access.still_signed_in returned :tutor(tutor.id)
+  callers.still_signed_in returned :tutor(tutor.id)
 }
 
 claim before slots.withdraw(_, tutor, _) inside db.change {
-  access.still_signed_in returned :tutor(tutor.id)
+  callers.still_signed_in returned :tutor(tutor.id)
 }
 
-fn add_routes(edit router: http.Router<access.Identity>) {
+fn add_routes(edit router: http.Router<callers.Identity>) {
   accounts.add_routes(edit router)
   packs.add_routes(edit router)
   slots.add_routes(edit router)
@@ -105,7 +105,7 @@ fn main() {
         host,
         port,
         http_config,
-        request => access.sign_in(request, admin_token),
+        request => callers.sign_in(request, admin_token),
         http.json_errors,
         add_routes,
       )

@@ -8,10 +8,11 @@ import server/http { Created }
 import server/owned
 import server/row
 import server/verbs { Verbs }
-import ./access { Admin, Student, User }
+import ./access
+import ./callers { Admin, Student, User }
 import ./rules
 
-pub fn add_routes(edit router: http.Router<access.Identity>) {
+pub fn add_routes(edit router: http.Router<callers.Identity>) {
   router.change("POST /packs", issue_pack)
   router.query("GET /packs", list_packs)
   router.query("GET /packs/:id", show_pack)
@@ -100,7 +101,7 @@ fn issue_pack(admin: Admin, edit tx: Tx, new: NewPack) -> Created<PackDetails> {
     """))
   credit = NewCredit { pack_id: pack.id, student_id: pack.student_id, expires_at: pack.expires_at }
   _ = tx.insert_all(access.all_credits(admin), List.filled(new.size, credit))
-  Created(details(edit tx, access.admin_as_user(admin), pack))
+  Created(details(edit tx, callers.admin_as_user(admin), pack))
 }
 
 data NewCredit is Row { pack_id: Int, student_id: Int, expires_at: Moment }

@@ -5,11 +5,12 @@ import server/db { Page }
 import server/http
 import server/owned
 import server/verbs { Verbs }
-import ./access { Admin }
+import ./access
+import ./callers { Admin }
 import ./packs
 import ./rules
 
-pub fn add_routes(edit router: http.Router<access.Identity>) {
+pub fn add_routes(edit router: http.Router<callers.Identity>) {
   router.read("GET /reports/expiring-credits", list_expiring)
 }
 
@@ -37,7 +38,7 @@ Expiring is Json { writes_null = true }
 
 fn list_expiring(admin: Admin, options: Options, paging: owned.Wanted<100>) -> Page<Expiring> {
   now = Clock.now()
-  user = access.admin_as_user(admin)
+  user = callers.admin_as_user(admin)
   accounts = access.visible_accounts(user)
 
   // The last booking is found by `between`, and sorted by student too, so that only the index on

@@ -8,7 +8,7 @@ import server/repeats
 import server/row_ids { Searchable }
 import server/slots
 import server/verbs { Caller, Outcome }
-import ./access { Identity }
+import ./callers { Identity }
 
 // The library has a retry wait for as long.
 const longest_wait_for_first_try = 10s

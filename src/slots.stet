@@ -8,12 +8,13 @@ import server/db { Page, Tx }
 import server/http { Created }
 import server/owned
 import server/verbs { Verbs }
-import ./access { Tutor, User }
+import ./access
 import ./batches
+import ./callers { Tutor, User }
 import ./counted_routes
 import ./terms
 
-pub fn add_routes(edit router: http.Router<access.Identity>) {
+pub fn add_routes(edit router: http.Router<callers.Identity>) {
   counted_routes.add(edit router, "POST /slots", offer_slot)
   counted_routes.add_batch(edit router, "POST /slots/weekly", offer_term)
   router.read("GET /slots", list_open_slots)
