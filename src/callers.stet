@@ -4,6 +4,7 @@
 import error
 import json { Json }
 import keys
+import serving
 import sql { Row }
 import server/auth
 import server/db { Tx }
@@ -11,8 +12,6 @@ import server/http { SignedIn, Staff }
 import server/verbs { NoDatabase }
 import ./access
 import ./arrival { SignIns }
-import ./counted_routes
-import ./quota
 import ./rules { Side }
 
 // The library ranks roles by position, and takes any from `admin` on for staff, so keep that last.
@@ -28,7 +27,7 @@ pub type Who = student(Int) | tutor(Int) | admin
 pub type Identity { who: Who, token_hash: [u8; 32]?, arrived_at: Moment? }
 
 // The quota and the stored replies go by this, so they outlast a token.
-fn account_key(identity: Identity) -> Text {
+pub fn account_key(identity: Identity) -> Text {
   match identity.who {
     :student(id) | :tutor(id) => "{id}"
     :admin => "admin"
@@ -100,24 +99,26 @@ pub User is verbs.Caller<Identity> {
 
 pub fn admin_as_user(_: Admin) -> User { User { who: :admin } }
 
+// A student or a tutor who writes. It isn't a `verbs.Caller`, so a route can't take one without
+// going through counted_routes.stet.
+pub access trait Writer {
+  const roles: List<Str>
+
+  // This runs in the write's transaction, and fails to refuse the request.
+  readonly let_in(take by: SignedIn<Identity>, edit tx: Tx) -> Self
+    fails error.Error allowing serving.Reads
+    from by
+}
+
 pub check Student { pub id: Int }
 
-pub Student is verbs.Caller<Identity> {
-  checks = ["student"]
-
-  fn enter(by: SignedIn<Identity>, _request: http.Request) {
-    quota.charge_request(account_key(by.id))
-  }
-
-  fn admit(take by: SignedIn<Identity>, _given: (), edit tx: Tx) -> Student {
+pub Student is Writer {
+  roles = ["student"]
+  fn let_in(take by: SignedIn<Identity>, edit tx: Tx) -> Student {
     :student(id) =
       still_signed_in(edit tx, by.id) else fail error.forbidden("Only a student can do that.")
     Student { id }
   }
-}
-
-pub Student is counted_routes.Charged {
-  fn account(by: SignedIn<Identity>) -> Text { account_key(by.id) }
 }
 
 pub fn Student.as_user(self) -> User { User { who: :student(@id) } }
@@ -125,21 +126,12 @@ pub fn Student.as_user(self) -> User { User { who: :student(@id) } }
 // A student who moves a lesson, and when their whole request arrived.
 pub check Mover { pub student: Student, pub arrived_at: Moment }
 
-pub Mover is verbs.Caller<Identity> {
-  checks = ["student"]
-
-  fn enter(by: SignedIn<Identity>, _request: http.Request) {
-    quota.charge_request(account_key(by.id))
-  }
-
-  fn admit(take by: SignedIn<Identity>, given: (), edit tx: Tx) -> Mover {
+pub Mover is Writer {
+  roles = ["student"]
+  fn let_in(take by: SignedIn<Identity>, edit tx: Tx) -> Mover {
     arrived_at = arrival_of(by.id)
-    Mover { student: Student.admit(by, given, edit tx), arrived_at }
+    Mover { student: Student.let_in(by, edit tx), arrived_at }
   }
-}
-
-pub Mover is counted_routes.Charged {
-  fn account(by: SignedIn<Identity>) -> Text { account_key(by.id) }
 }
 
 // A student who asks what a booking would do. That saves nothing, so there's no quota on it.
@@ -156,22 +148,13 @@ pub Previewer is verbs.Caller<Identity> {
 
 pub check Tutor { pub id: Int }
 
-pub Tutor is verbs.Caller<Identity> {
-  checks = ["tutor"]
-
-  fn enter(by: SignedIn<Identity>, _request: http.Request) {
-    quota.charge_request(account_key(by.id))
-  }
-
-  fn admit(take by: SignedIn<Identity>, _given: (), edit tx: Tx) -> Tutor {
+pub Tutor is Writer {
+  roles = ["tutor"]
+  fn let_in(take by: SignedIn<Identity>, edit tx: Tx) -> Tutor {
     :tutor(id) =
       still_signed_in(edit tx, by.id) else fail error.forbidden("Only a tutor can do that.")
     Tutor { id }
   }
-}
-
-pub Tutor is counted_routes.Charged {
-  fn account(by: SignedIn<Identity>) -> Text { account_key(by.id) }
 }
 
 // A student or a tutor who cancels a lesson, and when their whole request arrived. There's no quota
