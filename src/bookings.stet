@@ -9,7 +9,8 @@ import server/owned
 import server/row
 import server/verbs { Verbs }
 import ./access
-import ./callers { Mover, Party, Student, User }
+import ./arrival { Timed }
+import ./callers { Party, Student, User }
 import ./counted_routes
 import ./packs
 import ./rules
@@ -173,19 +174,19 @@ fn list_bookings(user: User, filter: Filter, paging: owned.Wanted<100>) -> Page<
   db.page<Booking>(bookings, "starts_at, id", paging.page())
 }
 
-fn cancel(party: Party, edit tx: Tx, id: Int) -> Booking {
+fn cancel(request: Timed<Party>, edit tx: Tx, id: Int) -> Booking {
   // It's canceled once, by the caller and as of their request's arrival. Nothing else refuses it.
-  claim before cancel_at(_, by, booking_id, now) {
-    by == party and booking_id == id and now == party.arrived_at
+  claim before cancel_at(_, by, booking_id, at) {
+    by == request.caller and booking_id == id and at == request.arrived_at
   }
 
   claim cancel_at.calls.size <= 1
   claim if succeeds { cancel_at returned result } else { cancel_at failed }
 
-  cancel_at(edit tx, party, id, party.arrived_at)
+  cancel_at(edit tx, request.caller, id, request.arrived_at)
 }
 
-pub fn cancel_at(edit tx: Tx, party: Party, id: Int, now: Moment) -> Booking {
+pub fn cancel_at(edit tx: Tx, party: Party, id: Int, arrived_at: Moment) -> Booking {
   // The decision is about the booking that was asked for and its own credit, by the caller's side,
   // at that time. What's saved is that decision, and nothing else about them changes.
   claim before save_cancellation(_, _, booking, canceled, credit, credit_after) {
@@ -195,8 +196,8 @@ pub fn cancel_at(edit tx: Tx, party: Party, id: Int, now: Moment) -> Booking {
           and lesson.starts_at == booking.starts_at
           and lesson.credit_expires_at == credit.expires_at
           and by == party.side
-          and at == now
-          and canceled == Booking { ..booking, status: decided.status, canceled_at: now }
+          and at == arrived_at
+          and canceled == Booking { ..booking, status: decided.status, canceled_at: arrived_at }
           and credit_after == rules.Credit { ..credit, expires_at: decided.credit_expires_at }
       }
   }
@@ -204,7 +205,7 @@ pub fn cancel_at(edit tx: Tx, party: Party, id: Int, now: Moment) -> Booking {
   // A student never loses a credit after giving a day's notice, or because of their tutor.
   claim before save_cancellation(_, _, booking, canceled, _, _) {
     if canceled.status == :canceled_late {
-      party.side == :student and booking.starts_at - now < 24h
+      party.side == :student and booking.starts_at - arrived_at < 24h
     }
   }
 
@@ -214,7 +215,7 @@ pub fn cancel_at(edit tx: Tx, party: Party, id: Int, now: Moment) -> Booking {
 
   // A lesson that's still to come can always be canceled.
   claim succeeds or find_paid(id: id) failed or any find_paid(id: found_id) returned (booking, _) {
-    found_id == id and (booking.status != :booked or booking.starts_at <= now)
+    found_id == id and (booking.status != :booked or booking.starts_at <= arrived_at)
   }
 
   // The slot is withdrawn exactly if it's the tutor who cancels.
@@ -226,11 +227,11 @@ pub fn cancel_at(edit tx: Tx, party: Party, id: Int, now: Moment) -> Booking {
   claim if succeeds and party.side == :tutor { slots.withdraw returned _ }
 
   (booking, credit) = find_paid(edit tx, party, id)
-  after = rules.cancel(as_lesson(booking, credit), party.side, now) catch why {
+  after = rules.cancel(as_lesson(booking, credit), party.side, arrived_at) catch why {
     fail lesson_refusal(why)
   }
 
-  canceled = Booking { ..booking, status: after.status, canceled_at: now }
+  canceled = Booking { ..booking, status: after.status, canceled_at: arrived_at }
   credit_after = rules.Credit { ..credit, expires_at: after.credit_expires_at }
   save_cancellation(edit tx, party, booking, canceled, credit, credit_after)
 
@@ -240,26 +241,26 @@ pub fn cancel_at(edit tx: Tx, party: Party, id: Int, now: Moment) -> Booking {
 }
 
 // It's one transaction, so the old lesson is only given up if the new one is booked.
-fn move(mover: Mover, edit tx: Tx, id: Int, new: NewBooking) -> Created<Booking> {
+fn move(request: Timed<Student>, edit tx: Tx, id: Int, new: NewBooking) -> Created<Booking> {
   // It cancels the caller's lesson that was asked for, which is booked, and was at least a day away
   // when their request arrived. That never forfeits its credit, or changes when it expires.
   claim before save_cancellation(_, by, booking, canceled, credit, credit_after) {
     by.side == :student
-      and by.id == mover.student.id
+      and by.id == request.caller.id
       and last find_paid(_, by, id) returned (booking, credit)
       and booking.status == :booked
-      and booking.starts_at - mover.arrived_at >= 24h
+      and booking.starts_at - request.arrived_at >= 24h
       and canceled
-        == Booking { ..booking, status: :canceled_with_notice, canceled_at: mover.arrived_at }
+        == Booking { ..booking, status: :canceled_with_notice, canceled_at: request.arrived_at }
       and credit_after == credit
   }
 
   // Only then does it book the slot that was asked for, with the same tutor and in the same course.
   claim before save_booking(_, payer, slot, _, booked_at, course_id) {
-    payer.id == mover.student.id
+    payer.id == request.caller.id
       and last find_offered(id: new.slot_id) returned some(slot)
-      and booked_at == mover.arrived_at
-      and last obstacle(_, mover.student, slot, booked_at) returned none
+      and booked_at == request.arrived_at
+      and last obstacle(_, request.caller, slot, booked_at) returned none
       and booked_at < slot.starts_at
       and any save_cancellation(booking: booking) returned _ {
         slot.tutor_id == booking.tutor_id and course_id == booking.course.value.course_id
@@ -269,14 +270,14 @@ fn move(mover: Mover, edit tx: Tx, id: Int, new: NewBooking) -> Created<Booking>
   // It never adds to a course that was found to have 500 bookings.
   claim before save_booking(_, _, _, _, _, course_id) {
     if course_id is some(course) {
-      last count_in_course(_, mover.student, course) returned count and count < 500
+      last count_in_course(_, request.caller, course) returned count and count < 500
     }
   }
 
   // Its credit is chosen from the lesson's own, and those that were found for the caller.
   claim before save_booking(_, _, slot, credit, booked_at, _) {
     last find_paid(id: id) returned (_, own)
-      and last packs.credits_to_choose_from(_, mover.student, booked_at, 1) returned unused
+      and last packs.credits_to_choose_from(_, request.caller, booked_at, 1) returned unused
       and last rules.credit_for_move(own, unused, slot.starts_at) returned some(credit)
   }
 
@@ -291,13 +292,16 @@ fn move(mover: Mover, edit tx: Tx, id: Int, new: NewBooking) -> Created<Booking>
   claim succeeds
     or save_booking failed
     or (save_cancellation never called
-      and has_reason_not_to_move(mover.student, id, new.slot_id, mover.arrived_at))
+      and has_reason_not_to_move(request.caller, id, new.slot_id, request.arrived_at))
 
-  (student, now) = (mover.student, mover.arrived_at)
-  (booking, own) = find_paid(edit tx, mover.as_party(), id)
+  (student, arrived_at) = (request.caller, request.arrived_at)
+  (booking, own) = find_paid(edit tx, student.as_party(), id)
   course_id = booking.course.value.course_id
   in_course = if course_id is some(course) { count_in_course(edit tx, student, course) } else { 0 }
-  after = rules.move(as_lesson(booking, own), in_course, now) catch why { fail lesson_refusal(why) }
+  after = rules.move(as_lesson(booking, own), in_course, arrived_at) catch why {
+    fail lesson_refusal(why)
+  }
+
   slot =
     find_offered(edit tx, student, new.slot_id) else fail error.not_found("There's no such slot.")
   if slot.tutor_id != booking.tutor_id {
@@ -305,13 +309,13 @@ fn move(mover: Mover, edit tx: Tx, id: Int, new: NewBooking) -> Created<Booking>
   }
 
   // One tutor's slots never overlap, so the old lesson is only in the way of its own slot.
-  if obstacle(edit tx, student, slot, now) is some(problem) { fail refusal(problem) }
-  unused = packs.credits_to_choose_from(edit tx, student, now, lessons: 1)
+  if obstacle(edit tx, student, slot, arrived_at) is some(problem) { fail refusal(problem) }
+  unused = packs.credits_to_choose_from(edit tx, student, arrived_at, lessons: 1)
   credit = rules.credit_for_move(own, unused, slot.starts_at) else fail refusal(:no_credit)
 
-  canceled = Booking { ..booking, status: after.status, canceled_at: now }
-  save_cancellation(edit tx, mover.as_party(), booking, canceled, own, credit_after: own)
-  Created(save_booking(edit tx, student, slot, credit, now, course_id))
+  canceled = Booking { ..booking, status: after.status, canceled_at: arrived_at }
+  save_cancellation(edit tx, student.as_party(), booking, canceled, own, credit_after: own)
+  Created(save_booking(edit tx, student, slot, credit, arrived_at, course_id))
 }
 
 // It counts canceled bookings too, and stops at the limit, since an old course may be far larger.
@@ -323,24 +327,29 @@ fn count_in_course(edit tx: Tx, student: Student, course_id: Int) -> Int {
     """))
 }
 
-spec fn has_reason_not_to_move(student: Student, id: Int, slot_id: Int, now: Moment) -> Bool {
+spec fn has_reason_not_to_move(
+  student: Student,
+  id: Int,
+  slot_id: Int,
+  arrived_at: Moment,
+) -> Bool {
   find_paid(id: id) failed
     or has_lookup_failed()
     or count_in_course failed
     or find_offered(id: slot_id) returned none
     or (last find_paid(id: id) returned (booking, own)
       and (booking.status != :booked
-        or booking.starts_at - now < 24h
+        or booking.starts_at - arrived_at < 24h
         or (booking.course.value.course_id is some(course)
           and last count_in_course(_, student, course) returned count
           and count >= 500)
         or (last find_offered(id: slot_id) returned some(slot)
-          and (slot.tutor_id != booking.tutor_id or is_closed_to(student, own, slot, now)))))
+          and (slot.tutor_id != booking.tutor_id or is_closed_to(student, own, slot, arrived_at)))))
 }
 
-spec fn is_closed_to(student: Student, own: rules.Credit, slot: Slot, now: Moment) -> Bool {
-  obstacle(_, student, slot, now) returned some(_)
-    or (last packs.credits_to_choose_from(_, student, now, 1) returned unused
+spec fn is_closed_to(student: Student, own: rules.Credit, slot: Slot, arrived_at: Moment) -> Bool {
+  obstacle(_, student, slot, arrived_at) returned some(_)
+    or (last packs.credits_to_choose_from(_, student, arrived_at, 1) returned unused
       and own.expires_at <= slot.starts_at
       and unused.all(credit => credit.expires_at <= slot.starts_at))
 }

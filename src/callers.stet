@@ -11,7 +11,6 @@ import server/db { Tx }
 import server/http { SignedIn, Staff }
 import server/verbs { NoDatabase }
 import ./access
-import ./arrival { SignIns }
 import ./rules { Side }
 
 // The library ranks roles by position, and takes any from `admin` on for staff, so keep that last.
@@ -23,8 +22,8 @@ pub type Admin = Staff<Identity>
 
 pub type Who = student(Int) | tutor(Int) | admin
 
-// Who signed in, and with which stored token. Only a request that `is_timed` has `arrived_at`.
-pub type Identity { who: Who, token_hash: [u8; 32]?, arrived_at: Moment? }
+// Who signed in, and with which stored token. It carries `arrived_at` for arrival.stet.
+pub type Identity { who: Who, token_hash: [u8; 32]?, pub readonly arrived_at: Moment? }
 
 // The quota and the stored replies go by this, so they outlast a token.
 pub fn account_key(identity: Identity) -> Text {
@@ -34,27 +33,13 @@ pub fn account_key(identity: Identity) -> Text {
   }
 }
 
-// A cancellation or a move is judged at the instant that all of it has arrived.
-fn is_timed(request: http.Request) -> Bool {
-  request.path.ends_with("/cancel") or request.path.ends_with("/move")
-}
-
-fn arrival_of(identity: Identity) -> Moment {
-  identity.arrived_at else panic("`is_timed` covers each route that takes a Party or a Mover")
-}
-
 // The administrator has no account, and their token is a setting. Every other token is stored, as
 // its hash.
-pub fn sign_in(request: http.SignInRequest, admin_token: keys.Key) -> auth.SignIn<Identity> {
-  // The clock is read after any wait for the caller, and before any wait for the database.
-  // Returning `:down` here has the library read the body, and then call this again.
-  var arrived_at: Moment? = none
-  if is_timed(request.without_body()) {
-    if request.with_body() is none { return :down }
-    arrived_at = SignIns.arrival(Clock.now())
-  }
-
-  _counted = SignIns.begin(Clock.now())
+pub fn sign_in(
+  request: http.SignInRequest,
+  admin_token: keys.Key,
+  arrived_at: Moment?,
+) -> auth.SignIn<Identity> {
   proof = auth.verify_key("ADMIN_TOKEN", request.bearer(), admin_token) catch e {
     return auth.key_unavailable(e)
   }
@@ -99,8 +84,8 @@ pub User is verbs.Caller<Identity> {
 
 pub fn admin_as_user(_: Admin) -> User { User { who: :admin } }
 
-// A student or a tutor who writes. It isn't a `verbs.Caller`, so a route can't take one without
-// going through counted_routes.stet.
+// A student or a tutor who writes. It isn't a `verbs.Caller`, so a route can only take one through
+// counted_routes.stet, or as an `arrival.Timed` if it's `Uncounted`.
 pub access trait Writer {
   const roles: List<Str>
 
@@ -109,6 +94,9 @@ pub access trait Writer {
     fails error.Error allowing serving.Reads
     from by
 }
+
+// A writer whom the quota doesn't apply to.
+pub access trait Uncounted: Writer {}
 
 pub check Student { pub id: Int }
 
@@ -122,17 +110,7 @@ pub Student is Writer {
 }
 
 pub fn Student.as_user(self) -> User { User { who: :student(@id) } }
-
-// A student who moves a lesson, and when their whole request arrived.
-pub check Mover { pub student: Student, pub arrived_at: Moment }
-
-pub Mover is Writer {
-  roles = ["student"]
-  fn let_in(take by: SignedIn<Identity>, edit tx: Tx) -> Mover {
-    arrived_at = arrival_of(by.id)
-    Mover { student: Student.let_in(by, edit tx), arrived_at }
-  }
-}
+pub fn Student.as_party(self) -> Party { Party { side: :student, id: @id } }
 
 // A student who asks what a booking would do. That saves nothing, so there's no quota on it.
 pub check Previewer { pub student: Student }
@@ -157,24 +135,19 @@ pub Tutor is Writer {
   }
 }
 
-// A student or a tutor who cancels a lesson, and when their whole request arrived. There's no quota
-// on that, since it adds no booking or slot, and a student who had to wait could lose their credit.
-pub check Party { pub side: Side, pub id: Int, pub arrived_at: Moment }
+// A student or a tutor who cancels a lesson. There's no quota on that, since it adds no booking or
+// slot, and a student who had to wait could lose their credit.
+pub check Party { pub side: Side, pub id: Int }
 
-pub Party is verbs.Caller<Identity> {
-  checks = ["student or tutor"]
-  fn admit(take by: SignedIn<Identity>, _given: (), edit tx: Tx) -> Party {
-    arrived_at = arrival_of(by.id)
+pub Party is Writer, Uncounted {
+  roles = ["student or tutor"]
+  fn let_in(take by: SignedIn<Identity>, edit tx: Tx) -> Party {
     match still_signed_in(edit tx, by.id) {
-      :student(id) => Party { side: :student, id, arrived_at }
-      :tutor(id) => Party { side: :tutor, id, arrived_at }
+      :student(id) => Party { side: :student, id }
+      :tutor(id) => Party { side: :tutor, id }
       :admin => fail error.forbidden("Only a student or a tutor can do that.")
     }
   }
-}
-
-pub fn Mover.as_party(self) -> Party {
-  Party { side: :student, id: @student.id, arrived_at: @arrived_at }
 }
 
 pub fn Party.as_user(self) -> User {

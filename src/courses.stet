@@ -8,6 +8,7 @@ import server/http { Created }
 import server/row
 import server/verbs { Verbs }
 import ./access
+import ./arrival { Timed }
 import ./batches
 import ./bookings { Booking }
 import ./callers { Party, Previewer, Student, User }
@@ -198,10 +199,10 @@ fn show_course(user: User, edit tx: Tx, id: Int) -> CourseDetails {
 
 data Span is Json { from: Moment?, until: Moment? }
 
-fn Span.cancels(self, booking: Booking, now: Moment) -> Bool {
+fn Span.cancels(self, booking: Booking, arrived_at: Moment) -> Bool {
   if @from is some(from) and booking.starts_at < from { return false }
   if @until is some(until) and booking.starts_at >= until { return false }
-  booking.status == :booked and now < booking.starts_at
+  booking.status == :booked and arrived_at < booking.starts_at
 }
 
 // A span that's sent in the query would be ignored, and the whole course canceled for good.
@@ -221,13 +222,13 @@ NoQuery is http.Input {
   }
 }
 
-fn cancel(party: Party, edit tx: Tx, _: NoQuery, id: Int, span: Span) -> CourseDetails {
+fn cancel(request: Timed<Party>, edit tx: Tx, _: NoQuery, id: Int, span: Span) -> CourseDetails {
   // Only the lessons that were asked for are canceled, by the caller and as of their request's
   // arrival.
   claim Clock.now never called
   claim before bookings.cancel_at(_, by, booking_id, at) {
-    by == party
-      and at == party.arrived_at
+    by == request.caller
+      and at == request.arrived_at
       and last show_course(id: id) returned course
       and any lesson in course.bookings {
         lesson.id == booking_id and is_asked_for(lesson, span, at)
@@ -239,7 +240,7 @@ fn cancel(party: Party, edit tx: Tx, _: NoQuery, id: Int, span: Span) -> CourseD
     last show_course(id: id) returned course
       and result.bookings.size == course.bookings.size
       and every i in 0..course.bookings.size {
-        is_settled(course.bookings[i], result.bookings[i], span, party.arrived_at)
+        is_settled(course.bookings[i], result.bookings[i], span, request.arrived_at)
       }
   }
 
@@ -248,11 +249,11 @@ fn cancel(party: Party, edit tx: Tx, _: NoQuery, id: Int, span: Span) -> CourseD
     or show_course(id: id) failed
     or bookings.cancel_at failed
     or (last show_course(id: id) returned course
-      and not course.bookings.any(lesson => is_asked_for(lesson, span, party.arrived_at)))
+      and not course.bookings.any(lesson => is_asked_for(lesson, span, request.arrived_at)))
 
-  now = party.arrived_at
+  (party, arrived_at) = (request.caller, request.arrived_at)
   found = show_course(party.as_user(), edit tx, id)
-  if not found.bookings.any(booking => span.cancels(booking, now)) {
+  if not found.bookings.any(booking => span.cancels(booking, arrived_at)) {
     fail error.conflict(
       "None of that course's lessons can be canceled then.",
       code: "nothing_to_cancel",
@@ -262,11 +263,11 @@ fn cancel(party: Party, edit tx: Tx, _: NoQuery, id: Int, span: Span) -> CourseD
   var lessons = List<Booking>()
   for at, booking in found.bookings {
     invariant lessons.size == at
-      and every i in 0..at { is_settled(found.bookings[i], lessons[i], span, now) }
+      and every i in 0..at { is_settled(found.bookings[i], lessons[i], span, arrived_at) }
 
     lessons.push(
-      if span.cancels(booking, now) {
-        bookings.cancel_at(edit tx, party, booking.id, now)
+      if span.cancels(booking, arrived_at) {
+        bookings.cancel_at(edit tx, party, booking.id, arrived_at)
       } else {
         booking
       }
@@ -276,15 +277,15 @@ fn cancel(party: Party, edit tx: Tx, _: NoQuery, id: Int, span: Span) -> CourseD
   CourseDetails { ..found, bookings: lessons }
 }
 
-spec fn is_asked_for(lesson: Booking, span: Span, now: Moment) -> Bool {
+spec fn is_asked_for(lesson: Booking, span: Span, arrived_at: Moment) -> Bool {
   lesson.status == :booked
-    and now < lesson.starts_at
+    and arrived_at < lesson.starts_at
     and (span.from else lesson.starts_at) <= lesson.starts_at
     and (span.until is none or span.until is some(until) and lesson.starts_at < until)
 }
 
-spec fn is_settled(lesson: Booking, shown: Booking, span: Span, now: Moment) -> Bool {
-  if is_asked_for(lesson, span, now) {
+spec fn is_settled(lesson: Booking, shown: Booking, span: Span, arrived_at: Moment) -> Bool {
+  if is_asked_for(lesson, span, arrived_at) {
     bookings.cancel_at(id: lesson.id) returned shown
   } else {
     shown == lesson

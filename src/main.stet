@@ -10,6 +10,7 @@ import server/config
 import server/db { Db }
 import server/http
 import ./accounts
+import ./arrival
 import ./bookings
 import ./callers { Role, Who }
 import ./courses
@@ -105,7 +106,7 @@ fn main() {
         host,
         port,
         http_config,
-        request => callers.sign_in(request, admin_token),
+        request => arrival.note(request, at => callers.sign_in(request, admin_token, at)),
         http.json_errors,
         add_routes,
       )
