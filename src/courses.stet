@@ -12,6 +12,7 @@ import ./arrival { Timed }
 import ./batches
 import ./bookings { Booking }
 import ./callers { Party, Previewer, Student, User }
+import ./cancellations
 import ./counted_routes
 import ./packs
 import ./rules
@@ -226,7 +227,7 @@ fn cancel(request: Timed<Party>, edit tx: Tx, _: NoQuery, id: Int, span: Span) -
   // Only the lessons that were asked for are canceled, by the caller and as of their request's
   // arrival.
   claim Clock.now never called
-  claim before bookings.cancel_at(_, by, booking_id, at) {
+  claim before cancellations.cancel_at(_, by, booking_id, at) {
     by == request.caller
       and at == request.arrived_at
       and last show_course(id: id) returned course
@@ -247,7 +248,7 @@ fn cancel(request: Timed<Party>, edit tx: Tx, _: NoQuery, id: Int, span: Span) -
   // It's only refused if the course isn't found, there's no such lesson, or canceling one fails.
   claim succeeds
     or show_course(id: id) failed
-    or bookings.cancel_at failed
+    or cancellations.cancel_at failed
     or (last show_course(id: id) returned course
       and not course.bookings.any(lesson => is_asked_for(lesson, span, request.arrived_at)))
 
@@ -267,7 +268,7 @@ fn cancel(request: Timed<Party>, edit tx: Tx, _: NoQuery, id: Int, span: Span) -
 
     lessons.push(
       if span.cancels(booking, arrived_at) {
-        bookings.cancel_at(edit tx, party, booking.id, arrived_at)
+        cancellations.cancel_at(edit tx, party, booking.id, arrived_at)
       } else {
         booking
       }
@@ -286,7 +287,7 @@ spec fn is_asked_for(lesson: Booking, span: Span, arrived_at: Moment) -> Bool {
 
 spec fn is_settled(lesson: Booking, shown: Booking, span: Span, arrived_at: Moment) -> Bool {
   if is_asked_for(lesson, span, arrived_at) {
-    bookings.cancel_at(id: lesson.id) returned shown
+    cancellations.cancel_at(id: lesson.id) returned shown
   } else {
     shown == lesson
   }

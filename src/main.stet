@@ -13,8 +13,10 @@ import ./accounts
 import ./arrival
 import ./bookings
 import ./callers { Role, Who }
+import ./cancellations
 import ./courses
 import ./database
+import ./moves
 import ./packs
 import ./quota
 import ./reports
@@ -29,14 +31,14 @@ claim never uses Db.write except [
   slots.offer,
   slots.withdraw,
   bookings.save_booking,
-  bookings.save_cancellation,
+  cancellations.save_cancellation,
   courses.save_course,
 ]
 
 // So no other route can get around what's proved of these.
-claim never uses bookings.save_booking except [bookings.book, bookings.move, courses.book]
-claim never uses bookings.save_cancellation except [bookings.cancel_at, bookings.move]
-claim never uses bookings.cancel_at except [bookings.cancel, courses.cancel]
+claim never uses bookings.save_booking except [bookings.book, moves.move, courses.book]
+claim never uses cancellations.save_cancellation except [cancellations.cancel_at, moves.move]
+claim never uses cancellations.cancel_at except [cancellations.cancel, courses.cancel]
 
 // No route charges the quota without first looking for a saved reply.
 claim before quota.charge_request(_) inside retries.answer_or_run { true }
@@ -51,7 +53,7 @@ claim before courses.save_course(_, student, _) inside db.change {
   callers.still_signed_in returned :student(student.id)
 }
 
-claim before bookings.save_cancellation(_, party, _, _, _, _) inside db.change {
+claim before cancellations.save_cancellation(_, party, _, _, _, _) inside db.change {
   any callers.still_signed_in(_, _) returned who {
     who == if party.side == :student { Who.student(party.id) } else { Who.tutor(party.id) }
   }
@@ -70,6 +72,8 @@ fn add_routes(edit router: http.Router<callers.Identity>) {
   packs.add_routes(edit router)
   slots.add_routes(edit router)
   bookings.add_routes(edit router)
+  cancellations.add_routes(edit router)
+  moves.add_routes(edit router)
   courses.add_routes(edit router)
   reports.add_routes(edit router)
   router.health("/healthz", () => true)
