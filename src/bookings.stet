@@ -36,9 +36,12 @@ pub data Booking is Json, Row {
   course: format.Flat<InCourse>,
 }
 
-// It's a record of its own so that it's written as null, whereas `canceled_at` is left out.
+// It's a record of its own so that it's written as null, whereas `canceled_at` is left out. Other
+// code reads it by `Booking.course_id`.
 pub data InCourse is Row { course_id: Int? }
 pub InCourse is Json { writes_null = true }
+
+pub fn Booking.course_id(self) -> Int? { @course.value.course_id }
 
 // ## Showing
 

@@ -44,7 +44,7 @@ fn move(request: Timed<Student>, edit tx: Tx, id: Int, to: Move) -> Created<Book
       and last obstacle(_, request.caller, slot, booked_at) returned none
       and booked_at < slot.starts_at
       and any save_cancellation(booking: booking) returned _ {
-        slot.tutor_id == booking.tutor_id and course_id == booking.course.value.course_id
+        slot.tutor_id == booking.tutor_id and course_id == booking.course_id()
       }
   }
 
@@ -77,9 +77,8 @@ fn move(request: Timed<Student>, edit tx: Tx, id: Int, to: Move) -> Created<Book
 
   (student, arrived_at) = (request.caller, request.arrived_at)
   (booking, own) = find_paid(edit tx, student.as_party(), id)
-  course_id = booking.course.value.course_id
-  in_course = if course_id is some(course) { count_in_course(edit tx, student, course) } else { 0 }
-  after = rules.move(as_lesson(booking, own), in_course, arrived_at) catch why {
+  course_size = booking.course_id().map(course => count_in_course(edit tx, student, course))
+  after = rules.move(as_lesson(booking, own), course_size, arrived_at) catch why {
     fail lesson_refusal(why)
   }
 
@@ -99,7 +98,7 @@ fn move(request: Timed<Student>, edit tx: Tx, id: Int, to: Move) -> Created<Book
 
   canceled = Booking { ..booking, status: after.status, canceled_at: arrived_at }
   save_cancellation(edit tx, student.as_party(), booking, canceled, own, credit_after: own)
-  Created(save_booking(edit tx, student, slot, credit, arrived_at, course_id))
+  Created(save_booking(edit tx, student, slot, credit, arrived_at, booking.course_id()))
 }
 
 // It counts canceled bookings too, and stops at the limit, since an old course may be far larger.
@@ -126,7 +125,7 @@ spec fn has_reason_not_to_move(
     or (last find_paid(id: id) returned (booking, own)
       and (booking.status != :booked
         or booking.starts_at - arrived_at < 24h
-        or (booking.course.value.course_id is some(course)
+        or (booking.course_id() is some(course)
           and last count_in_course(_, student, course) returned count
           and count >= 500)
         or (last find_offered(id: slot_id) returned some(slot)

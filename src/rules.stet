@@ -131,14 +131,14 @@ const extension = 24h * 14
 const year_10000 = Moment.from_seconds(253_402_300_800)
 
 // Returns the lesson as it is after the cancellation.
-pub fn cancel(lesson: Lesson, by: Side, now: Moment) -> Lesson {
+pub fn cancel(lesson: Lesson, by: Side, arrived_at: Moment) -> Lesson {
   // A lesson can be canceled once, at any time before it starts.
-  claim succeeds == (lesson.status == :booked and now < lesson.starts_at)
+  claim succeeds == (lesson.status == :booked and arrived_at < lesson.starts_at)
 
   claim if succeeds and by == :student {
     result.credit_expires_at == lesson.credit_expires_at
       and result.status
-        == if lesson.starts_at - now >= 24h { :canceled_with_notice } else { :canceled_late }
+        == if lesson.starts_at - arrived_at >= 24h { :canceled_with_notice } else { :canceled_late }
   }
 
   claim if succeeds and by == :tutor { result.status == :canceled_by_tutor }
@@ -151,14 +151,14 @@ pub fn cancel(lesson: Lesson, by: Side, now: Moment) -> Lesson {
   // No cancellation shortens a credit's life, or gives back one that has already expired.
   claim if succeeds { result.credit_expires_at >= lesson.credit_expires_at }
   claim if succeeds and lesson.starts_at < lesson.credit_expires_at {
-    now < result.credit_expires_at
+    arrived_at < result.credit_expires_at
   }
 
   if lesson.status != :booked { fail Refusal.already_canceled }
-  if now >= lesson.starts_at { fail Refusal.started }
+  if arrived_at >= lesson.starts_at { fail Refusal.started }
 
   match by {
-    :student if lesson.starts_at - now >= notice_period => Lesson {
+    :student if lesson.starts_at - arrived_at >= notice_period => Lesson {
       ..lesson,
       status: :canceled_with_notice,
     }
@@ -174,14 +174,17 @@ pub fn cancel(lesson: Lesson, by: Side, now: Moment) -> Lesson {
 // Each move adds a booking to its course, and a course's reply has them all.
 pub const largest_course = 500
 
-// Returns the old lesson as it is after its student has moved it to another time. `in_course` is
-// how many bookings its course has, or 0 if it has no course.
-pub fn move(lesson: Lesson, in_course: Int, now: Moment) -> Lesson {
-  claim succeeds == (lesson.status == :booked and lesson.starts_at - now >= 24h and in_course < 500)
+// Returns the old lesson as it is after its student has moved it to another time. `course_size` is
+// how many bookings its course has, if it's in one.
+pub fn move(lesson: Lesson, course_size: Int?, arrived_at: Moment) -> Lesson {
+  claim succeeds
+    == (lesson.status == :booked
+      and lesson.starts_at - arrived_at >= 24h
+      and not (course_size is some(size) and size >= 500))
   claim if succeeds { result == Lesson { ..lesson, status: :canceled_with_notice } }
 
-  after = cancel(lesson, :student, now)
+  after = cancel(lesson, :student, arrived_at)
   if after.status == :canceled_late { fail Refusal.too_late }
-  if in_course >= largest_course { fail Refusal.too_many_moves }
+  if course_size is some(size) and size >= largest_course { fail Refusal.too_many_moves }
   after
 }

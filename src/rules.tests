@@ -8,14 +8,16 @@ expect cancel(booked, each(Side.all), start) fails :started
 
 fn credit(id: Int, life: Duration) -> Credit { Credit { id, pack_id: 1, expires_at: start + life } }
 
-expect move(booked, each(0, 499), start - 24h) == Lesson { ..booked, status: :canceled_with_notice }
+expect move(booked, each(none, 0, 499), start - 24h)
+  == Lesson { ..booked, status: :canceled_with_notice }
+
 expect move(booked, each(500, 501), start - 24h) fails :too_many_moves
-expect move(booked, each(0, 500), start - each(24h - 1us, 1us)) fails :too_late
-expect move(booked, each(0, 500), start) fails :started
+expect move(booked, each(none, 0, 500), start - each(24h - 1us, 1us)) fails :too_late
+expect move(booked, each(none, 0, 500), start) fails :started
 
 expect move(
   Lesson { ..booked, status: :canceled_late },
-  each(0, 500),
+  each(none, 0, 500),
   start,
 ) fails :already_canceled
 
