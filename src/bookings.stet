@@ -12,7 +12,7 @@ import ./access
 import ./callers { Student, User }
 import ./counted_routes
 import ./packs
-import ./rules
+import ./rules { BookingRefusal }
 import ./slots { Slot }
 
 pub fn add_routes(edit router: http.Router<callers.Identity>) {
@@ -41,7 +41,12 @@ pub data Booking is Json, Row {
 pub data InCourse is Row { course_id: Int? }
 pub InCourse is Json { writes_null = true }
 
-pub fn Booking.course_id(self) -> Int? { @course.value.course_id }
+pub fn Booking.course_id(self) -> Int? {
+  // A move and its claims both rely on this.
+  claim result == @course.value.course_id
+
+  @course.value.course_id
+}
 
 // ## Showing
 
@@ -104,11 +109,10 @@ fn book(student: Student, edit tx: Tx, new: NewBooking) -> Created<Booking> {
     }
 
   now = Clock.now()
-  slot =
-    find_offered(edit tx, student, new.slot_id) else fail error.not_found("There's no such slot.")
-  if obstacle(edit tx, student, slot, now) is some(problem) { fail refusal(problem) }
+  slot = find_offered(edit tx, student, new.slot_id) else fail slots.no_such_slot()
+  if obstacle(edit tx, student, slot, now) is some(problem) { fail problem.as_error() }
   unused = packs.credits_to_choose_from(edit tx, student, now, lessons: 1)
-  credit = rules.credit_for(unused, slot.starts_at) else fail refusal(:no_credit)
+  credit = rules.credit_for(unused, slot.starts_at) else fail BookingRefusal.no_credit.as_error()
   Created(save_booking(edit tx, student, slot, credit, now, course_id: none))
 }
 
@@ -117,7 +121,7 @@ pub fn find_offered(edit tx: Tx, student: Student, id: Int) -> Slot? {
 }
 
 // Returns what would stop the student from booking this slot, even with a credit for it.
-pub fn obstacle(edit tx: Tx, student: Student, slot: Slot, as_of: Moment) -> rules.Problem? {
+pub fn obstacle(edit tx: Tx, student: Student, slot: Slot, as_of: Moment) -> BookingRefusal? {
   if slot.starts_at <= as_of { return :started }
   if access.is_slot_booked(edit tx, slot.id) { return :slot_taken }
   if has_lesson_during(edit tx, student, slot) { return :student_busy }
@@ -128,17 +132,6 @@ fn has_lesson_during(edit tx: Tx, student: Student, slot: Slot) -> Bool {
   overlapping = access.own_bookings(student)
     .where("status = 'booked' and starts_at < {slot.ends_at} and ends_at > {slot.starts_at}")
   tx.one<Int>("select id from {overlapping} limit 1") is not none
-}
-
-pub fn refusal(problem: rules.Problem) -> error.Error {
-  reason: Literal = match problem {
-    :started => "That slot has started."
-    :slot_taken => "That slot is booked."
-    :student_busy => "You have another lesson then."
-    :no_credit => "You have no credit that's valid at that time."
-  }
-
-  error.conflict("{reason}", code: "{problem}")
 }
 
 // After a handler's checks, the row can only conflict with one that's being added at the same time.

@@ -69,7 +69,7 @@ pub fn cancel_at(edit tx: Tx, party: Party, id: Int, arrived_at: Moment) -> Book
 
   (booking, credit) = find_paid(edit tx, party, id)
   after = rules.cancel(as_lesson(booking, credit), party.side, arrived_at) catch why {
-    fail lesson_refusal(why)
+    fail why.as_error()
   }
 
   canceled = Booking { ..booking, status: after.status, canceled_at: arrived_at }
@@ -106,15 +106,4 @@ pub fn as_lesson(booking: Booking, credit: rules.Credit) -> rules.Lesson {
     starts_at: booking.starts_at,
     credit_expires_at: credit.expires_at,
   }
-}
-
-pub fn lesson_refusal(why: rules.Refusal) -> error.Error {
-  reason: Literal = match why {
-    :already_canceled => "That lesson is already canceled."
-    :started => "That lesson has started."
-    :too_late => "A lesson can only be moved with 24 hours' notice."
-    :too_many_moves => "That course has 500 bookings, so its lessons can't be moved again."
-  }
-
-  error.conflict("{reason}", code: "{why}")
 }

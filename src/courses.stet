@@ -15,7 +15,7 @@ import ./callers { Party, Previewer, Student, User }
 import ./cancellations
 import ./counted_routes
 import ./packs
-import ./rules
+import ./rules { BookingRefusal }
 import ./slots { Slot }
 
 pub fn add_routes(edit router: http.Router<callers.Identity>) {
@@ -71,9 +71,9 @@ fn book(student: Student, edit tx: Tx, new: NewCourse) -> Created<CourseDetails>
     or plan failed
     or save_course failed
     or bookings.save_booking failed
-    or bookings.refusal called
+    or BookingRefusal.as_error called
 
-  claim before bookings.refusal(problem) {
+  claim before BookingRefusal.as_error(problem) {
     last plan returned planned and any i in 0..planned.size {
       planned[i] == :refused(problem) and every j in 0..i { planned[j] is :paid_with(_) }
     }
@@ -88,7 +88,7 @@ fn book(student: Student, edit tx: Tx, new: NewCourse) -> Created<CourseDetails>
 
     match verdict {
       :paid_with(credit) => credits.push(credit)
-      :refused(problem) => fail bookings.refusal(problem)
+      :refused(problem) => fail problem.as_error()
     }
   }
 
@@ -106,7 +106,7 @@ data Previewed {
   starts_at: Moment,
   pack_id: Int? = none,
   credit_id: Int? = none,
-  problem: rules.Problem? = none,
+  problem: BookingRefusal? = none,
 }
 
 Previewed is Json { writes_null = true }
@@ -150,7 +150,7 @@ fn find_slots(edit tx: Tx, student: Student, ids: SlotIds) -> List<Slot> {
   found = tx.all<Slot>(
     "select * from {access.offered_slots(student)} where id = any({ids}) order by starts_at"
   )
-  if found.size != ids.size { fail error.not_found("There's no such slot.") }
+  if found.size != ids.size { fail slots.no_such_slot() }
   error.check(
     found.all(slot => slot.tutor_id == found[0].tutor_id),
     "A course has one tutor.",

@@ -9,10 +9,10 @@ import ./access
 import ./arrival { Timed }
 import ./bookings { Booking, find_offered, has_lookup_failed, obstacle, save_booking }
 import ./callers { Student }
-import ./cancellations { as_lesson, find_paid, lesson_refusal, save_cancellation }
+import ./cancellations { as_lesson, find_paid, save_cancellation }
 import ./counted_routes
 import ./packs
-import ./rules
+import ./rules { BookingRefusal }
 import ./slots { Slot }
 
 pub fn add_routes(edit router: http.Router<callers.Identity>) {
@@ -79,22 +79,20 @@ fn move(request: Timed<Student>, edit tx: Tx, id: Int, to: Move) -> Created<Book
   (booking, own) = find_paid(edit tx, student.as_party(), id)
   course_size = booking.course_id().map(course => count_in_course(edit tx, student, course))
   after = rules.move(as_lesson(booking, own), course_size, arrived_at) catch why {
-    fail lesson_refusal(why)
+    fail why.as_error()
   }
 
-  slot =
-    find_offered(edit tx, student, to.slot_id) else fail error.not_found("There's no such slot.")
+  slot = find_offered(edit tx, student, to.slot_id) else fail slots.no_such_slot()
   if slot.tutor_id != booking.tutor_id {
     fail error.bad_request("A lesson can't be moved to another tutor.", code: "mixed_tutors")
   }
 
   // One tutor's slots never overlap, so the old lesson is only in the way of its own slot.
-  if obstacle(edit tx, student, slot, arrived_at) is some(problem) {
-    fail bookings.refusal(problem)
-  }
+  if obstacle(edit tx, student, slot, arrived_at) is some(problem) { fail problem.as_error() }
 
   unused = packs.credits_to_choose_from(edit tx, student, arrived_at, lessons: 1)
-  credit = rules.credit_for_move(own, unused, slot.starts_at) else fail bookings.refusal(:no_credit)
+  credit =
+    rules.credit_for_move(own, unused, slot.starts_at) else fail BookingRefusal.no_credit.as_error()
 
   canceled = Booking { ..booking, status: after.status, canceled_at: arrived_at }
   save_cancellation(edit tx, student.as_party(), booking, canceled, own, credit_after: own)

@@ -285,9 +285,11 @@ test "a full course's move is refused for its lesson first, and another course i
     pad_course(498)
     expect ann.move(3, d).status() == 201 and ann.cancel(2).status() == 200
     expect refusal(ann.move(2, c)) == "409 already_canceled"
-    expect refusal(ann.move(lesson, c)) == "409 too_many_moves"
+    full = ann.move(lesson, c)
+    expect refusal(full) == "409 too_many_moves" and full.contains("has 500 bookings")
     skip_to(utc("01-11T16:00"))
-    expect refusal(ann.move(lesson, c)) == "409 too_late"
+    late = ann.move(lesson, c)
+    expect refusal(late) == "409 too_late" and late.contains("with 24 hours' notice")
   })
 }
 

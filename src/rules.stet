@@ -1,4 +1,5 @@
 // The school's rules about credits. They use no database and no clock, so they can be proved.
+import error
 import json { Json }
 import sql { Row }
 
@@ -46,13 +47,21 @@ pub fn credit_for_move(own: Credit, unused: [Credit], lesson_starts_at: Moment) 
 }
 
 // Why a lesson can't be booked.
-pub type Problem = started | slot_taken | student_busy | no_credit
-pub Problem is Json
+pub table BookingRefusal | status: u16 | reason: error.Sentence {
+  started                | 409         | "That slot has started."
+  slot_taken             | 409         | "That slot is booked."
+  student_busy           | 409         | "You have another lesson then."
+  no_credit              | 409         | "You have no credit that's valid at that time."
+}
+
+pub BookingRefusal is Json
+
+pub fn BookingRefusal.as_error(self) -> error.Error { error.new(@status, @reason, code: "{self}") }
 
 // A lesson that a student asks for, and anything but credits that's in its way.
-pub data Wanted { starts_at: Moment, obstacle: Problem? }
+pub data Wanted { starts_at: Moment, obstacle: BookingRefusal? }
 
-pub type Verdict = paid_with(Credit) | refused(Problem)
+pub type Verdict = paid_with(Credit) | refused(BookingRefusal)
 
 // Whether the credit hasn't paid for any of the earlier lessons.
 spec fn is_left(credit: Credit, earlier: [Verdict]) -> Bool {
@@ -119,7 +128,6 @@ pub Status is Json
 pub Status is Row
 
 pub type Side = student | tutor
-pub type Refusal = already_canceled | started | too_late | too_many_moves
 
 // All that a cancellation goes by or changes: one booking, and the credit that paid for it.
 pub data Lesson { status: Status, starts_at: Moment, credit_expires_at: Moment }
@@ -127,6 +135,19 @@ pub data Lesson { status: Status, starts_at: Moment, credit_expires_at: Moment }
 // The database checks both of these too, so a change needs a migration in database.stet.
 const notice_period = 24h
 const extension = 24h * 14
+
+// Each move adds a booking to its course, and a course's reply has them all.
+pub const largest_course = 500
+
+// Why a lesson that's been booked can't be canceled or moved.
+pub table LessonRefusal | status: u16 | reason: error.Sentence {
+  already_canceled      | 409         | "That lesson is already canceled."
+  started               | 409         | "That lesson has started."
+  too_late              | 409         | "A lesson can only be moved with {notice_period / 1h} hours' notice."
+  too_many_moves        | 409         | "That course has {largest_course} bookings, so its lessons can't be moved again."
+}
+
+pub fn LessonRefusal.as_error(self) -> error.Error { error.new(@status, @reason, code: "{self}") }
 
 const year_10000 = Moment.from_seconds(253_402_300_800)
 
@@ -154,8 +175,8 @@ pub fn cancel(lesson: Lesson, by: Side, arrived_at: Moment) -> Lesson {
     arrived_at < result.credit_expires_at
   }
 
-  if lesson.status != :booked { fail Refusal.already_canceled }
-  if arrived_at >= lesson.starts_at { fail Refusal.started }
+  if lesson.status != :booked { fail LessonRefusal.already_canceled }
+  if arrived_at >= lesson.starts_at { fail LessonRefusal.started }
 
   match by {
     :student if lesson.starts_at - arrived_at >= notice_period => Lesson {
@@ -171,9 +192,6 @@ pub fn cancel(lesson: Lesson, by: Side, arrived_at: Moment) -> Lesson {
   }
 }
 
-// Each move adds a booking to its course, and a course's reply has them all.
-pub const largest_course = 500
-
 // Returns the old lesson as it is after its student has moved it to another time. `course_size` is
 // how many bookings its course has, if it's in one.
 pub fn move(lesson: Lesson, course_size: Int?, arrived_at: Moment) -> Lesson {
@@ -184,7 +202,7 @@ pub fn move(lesson: Lesson, course_size: Int?, arrived_at: Moment) -> Lesson {
   claim if succeeds { result == Lesson { ..lesson, status: :canceled_with_notice } }
 
   after = cancel(lesson, :student, arrived_at)
-  if after.status == :canceled_late { fail Refusal.too_late }
-  if course_size is some(size) and size >= largest_course { fail Refusal.too_many_moves }
+  if after.status == :canceled_late { fail LessonRefusal.too_late }
+  if course_size is some(size) and size >= largest_course { fail LessonRefusal.too_many_moves }
   after
 }

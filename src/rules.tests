@@ -25,7 +25,7 @@ expect credit_for_move(credit(2, 3h), [credit(1, each(0h, 3h, 4h))], start) == c
 expect credit_for_move(credit(1, each(0h, 4h)), [credit(2, 3h)], start) == credit(2, 3h)
 expect credit_for_move(credit(1, 0h), [], start) is none
 
-fn wanted(after: Duration, obstacle: Problem? = none) -> Wanted {
+fn wanted(after: Duration, obstacle: BookingRefusal? = none) -> Wanted {
   Wanted { starts_at: start + after, obstacle }
 }
 

@@ -12,6 +12,7 @@ import ./access
 import ./batches
 import ./callers { Tutor, User }
 import ./counted_routes
+import ./rules
 import ./terms
 
 pub fn add_routes(edit router: http.Router<callers.Identity>) {
@@ -23,30 +24,34 @@ pub fn add_routes(edit router: http.Router<callers.Identity>) {
 
 pub data Slot is Json, Row { id: Int, tutor_id: Int, starts_at: Moment, ends_at: Moment }
 
+// A slot that's been withdrawn gets this too.
+pub fn no_such_slot() -> error.Error { error.not_found("There's no such slot.") }
+
 const furthest_offer = 24h * 731
+
+// Why a slot can't be offered.
+table OfferRefusal | status: u16 | reason: error.Sentence {
+  bad_start        | 400         | "A slot has to start in the next two years."
+  tutor_busy       | 409         | "You already offer part of that time."
+}
+
+fn OfferRefusal.as_error(self) -> error.Error { error.new(@status, @reason, code: "{self}") }
 
 type Minutes = Int where 5 <= it <= 480
 data NewSlot is Json { starts_at: Moment, minutes: Minutes }
 
 fn offer_slot(tutor: Tutor, edit tx: Tx, new: NewSlot) -> Created<Slot> {
-  Created(offer(edit tx, tutor, new, Clock.now()) catch Refusal(why) {
-    fail error.new(why.status, "{why.reason}", code: "{why}")
-  })
-}
-
-table Refusal | status: u16 | reason: Literal {
-  bad_start   | 400         | "A slot has to start in the next two years."
-  tutor_busy  | 409         | "You already offer part of that time."
+  Created(offer(edit tx, tutor, new, Clock.now()) catch OfferRefusal(why) { fail why.as_error() })
 }
 
 fn offer(edit tx: Tx, tutor: Tutor, new: NewSlot, now: Moment) -> Slot {
-  if not (now < new.starts_at <= now + furthest_offer) { fail Refusal.bad_start }
+  if not (now < new.starts_at <= now + furthest_offer) { fail OfferRefusal.bad_start }
   tx.execute_one<Slot>("""
     insert into {access.own_slots(tutor)} (tutor_id, starts_at, ends_at)
     values ({tutor.id}, {new.starts_at}, {new.starts_at + 1m * new.minutes})
     on conflict do nothing returning *
     """)
-    else fail Refusal.tutor_busy
+    else fail OfferRefusal.tutor_busy
 }
 
 data NewTerm is Json {
@@ -86,13 +91,15 @@ fn offer_term(tutor: Tutor, edit tx: Tx, new: NewTerm) -> Created<Term> {
   var slots = List<Slot>()
   for date in dates {
     week = NewSlot { starts_at: terms.instant(place, date, new.first.time), minutes: new.minutes }
-    slots.push(offer(edit tx, tutor, week, now) catch Refusal(why) { fail refusal_on(date, why) })
+    slots.push(offer(edit tx, tutor, week, now) catch OfferRefusal(why) {
+      fail refusal_on(date, why)
+    })
   }
 
   Created(Term { slots })
 }
 
-fn refusal_on(date: time.Date, why: Refusal) -> error.Error {
+fn refusal_on(date: time.Date, why: OfferRefusal) -> error.Error {
   error.new(why.status, "The slot on {in_words(date)} was refused. {why.reason}", code: "{why}")
 }
 
@@ -115,9 +122,7 @@ fn list_open_slots(user: User, filter: Filter, paging: owned.Wanted<100>) -> Pag
 
 fn withdraw_slot(tutor: Tutor, edit tx: Tx, id: Int) {
   slot = error.found(tx.find<Slot>(access.own_slots(tutor), id))
-  if access.is_slot_booked(edit tx, slot.id) {
-    fail error.conflict("That slot is booked.", code: "slot_taken")
-  }
+  if access.is_slot_booked(edit tx, slot.id) { fail rules.BookingRefusal.slot_taken.as_error() }
 
   withdraw(edit tx, tutor, slot.id)
 }
