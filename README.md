@@ -1,45 +1,63 @@
 # Lesson pack credit service
 
-An HTTP service on Postgres, where students book tutors with lesson credits that expire.
+This is an HTTP service for a tutoring school, and it keeps its data in Postgres. The administrator issues packs of lesson credits that expire. Tutors offer times, which are called slots, and students book them for one credit each. The service chooses which credit pays, decides what becomes of it when a lesson is canceled or moved, and reports whose credits are about to expire.
 
-- The administrator adds students and tutors, hands out their tokens, and issues packs of credits.
-- Tutors offer slots. Booking one takes the student's soonest-expiring credit that's still valid when the lesson starts, and the oldest of any that tie.
+## Try it
+
+You need Stet, an installed Postgres, curl 7.82 or later, jq, openssl and GNU date. Run these in one shell, in this folder. `stet run` builds the server and starts a development database for it, which can take a few minutes the first time. If it doesn't come up, server.log says why.
+
+    export ADMIN_TOKEN=$(openssl rand -hex 16)
+    stet run > server.log 2>&1 &
+    until curl -sf 127.0.0.1:8080/healthz; do sleep 1; done
+
+    api() { curl -s "127.0.0.1:8080$2" -H "Authorization: Bearer $1" -w '\n' "${@:3}"; }
+    in_days() { date -u -d "+$1 days" +%FT%TZ; }
+
+The administrator adds a student and a tutor, and gives the student five credits that expire in 30 days.
+
+    ANN_ID=$(api $ADMIN_TOKEN /accounts --json '{"name": "Ann", "role": "student"}' | jq .id)
+    TOM_ID=$(api $ADMIN_TOKEN /accounts --json '{"name": "Tom", "role": "tutor"}' | jq .id)
+    ANN=$(api $ADMIN_TOKEN /accounts/$ANN_ID/token -X POST | jq -r .token)
+    TOM=$(api $ADMIN_TOKEN /accounts/$TOM_ID/token -X POST | jq -r .token)
+    PACK=$(api $ADMIN_TOKEN /packs \
+      --json '{"student_id": '$ANN_ID', "size": 5, "expires_at": "'$(in_days 30)'"}' | jq .id)
+
+Tom offers a slot, Ann books it, and Tom cancels. Her pack then has one credit that outlives the others by 14 days.
+
+    SLOT=$(api $TOM /slots --json '{"starts_at": "'$(in_days 3)'", "minutes": 60}' | jq .id)
+    LESSON=$(api $ANN /bookings --json '{"slot_id": '$SLOT'}' | jq .id)
+    api $TOM /bookings/$LESSON/cancel -X POST
+    api $ANN /packs/$PACK
+
+Tom offers a term of four weekly slots. Ann previews the first three, and books them as a course.
+
+    TERM_SLOTS=$(api $TOM /slots/weekly --json '{"first": "'$(date -d '+5 days' +%F)'T16:00",
+      "zone": "America/New_York", "minutes": 60, "weeks": 4}' | jq -c '[.slots[].id]')
+    WANTED=$(echo "$TERM_SLOTS" | jq -c '{slot_ids: .[:3]}')
+    api $ANN /courses/preview --json "$WANTED"
+    COURSE=$(api $ANN /courses --json "$WANTED" | jq .id)
+
+Ann moves the course's first lesson to the fourth week, and it keeps its credit. The report then shows that one of her unused credits expires within 31 days, and that she last booked Tom.
+
+    LESSON=$(api $ANN /courses/$COURSE | jq '.bookings[0].id')
+    api $ANN /bookings/$LESSON/move --json "$(echo "$TERM_SLOTS" | jq -c '{slot_id: .[3]}')"
+    api $ADMIN_TOKEN '/reports/expiring-credits?within_days=31'
+    kill $!    # This stops the server.
+
+## The school's rules
+
+- A booking takes the student's soonest-expiring credit that's still valid when the lesson starts, and the oldest of any that tie.
 - A student who cancels **at least 24 hours** ahead gets the credit back, in its own pack and with its expiration unchanged. Any later, it's forfeited. Either way the slot reopens.
 - If the tutor cancels, the credit comes back with **14 days** added to its expiration, and the slot is withdrawn. The rest of the pack isn't extended.
 - With the same 24 hours' notice, a student can **move** a lesson to another of its tutor's slots, in one step. Its credit carries over, unless that has expired by the new time, or an unused one that's valid then expires sooner. In those cases the move takes the soonest-expiring valid credit, like any booking, and gives the old one back. If none is valid, it gets `no_credit`.
 - A cancellation or a move is judged at the instant that its **whole request reached the service**, which is shown as `canceled_at`. The time that it takes to send counts against the caller, and the service's own delay doesn't.
 - A tutor can offer a **term** of weekly slots, and a student can preview and book several slots as a **course**. Each is saved whole or not at all, and a course's lessons follow the same rules as single ones.
 
-The service can't always tell when a request arrived:
-- While 64 or more requests are waiting to sign in, others may be queued unseen. So one that turns up as that crowd clears, or within a second after, is dated when the crowd formed. That favors the caller, by 30 seconds at most.
-- It doesn't see a request that's still in a proxy, or pipelined behind another on its connection. Nor does it while its process is paused or starved of CPU, or has run out of connections or memory. It has no earlier time to go by then.
+## Running it for a school
 
-A request that it can't carry out in 30 seconds gets a 5xx. A request that wasn't saved doesn't count as notice, and its retry is judged at its own arrival. The administrator can issue another credit.
+`stet release` proves, tests and builds the program, and writes it to out/main. It needs Postgres 14 or later, and creates its own tables. Any number of copies can share the database.
 
-## Running it
-
-Build it with `stet release`, which writes the program to out/. It needs Postgres 14 or later, and creates its own tables. Any number of copies can share the database.
-
-    export DATABASE_URL=postgres://app:secret@localhost/school
-    export ADMIN_TOKEN=$(openssl rand -hex 16)
-    out/main &    # listens on 127.0.0.1:8080, unless you set HOST and PORT
-
-If it's called by a domain name, list that in `HOSTS`. Then, with curl, jq and GNU date:
-
-    api() { token=$1 path=$2; shift 2; curl -s "127.0.0.1:${PORT:-8080}$path" -H "Authorization: Bearer $token" "$@"; }
-    in_days() { date -u -d "+$1 days" +%FT%TZ; }
-
-    api $ADMIN_TOKEN /accounts --json '{"name": "Ann", "role": "student"}'
-    api $ADMIN_TOKEN /accounts --json '{"name": "Tom", "role": "tutor"}'
-    ANN=$(api $ADMIN_TOKEN /accounts/1/token -X POST | jq -r .token)
-    TOM=$(api $ADMIN_TOKEN /accounts/2/token -X POST | jq -r .token)
-
-    api $ADMIN_TOKEN /packs --json '{"student_id": 1, "size": 3, "expires_at": "'$(in_days 10)'"}'
-    api $TOM /slots --json '{"starts_at": "'$(in_days 3)'", "minutes": 60}'
-    api $ANN /bookings --json '{"slot_id": 1}'
-    api $TOM /bookings/1/cancel -X POST
-    api $ANN /packs/1                             # one credit now outlives the other two
-    api $ADMIN_TOKEN /reports/expiring-credits    # Ann has two about to expire, and last booked Tom
+Set `DATABASE_URL` to the database's address, such as `postgres://app:secret@localhost/school`, and `ADMIN_TOKEN` to a secret of at least 16 bytes. The server listens on 127.0.0.1:8080, unless you set `HOST` and `PORT`. If it's called by a domain name, list that in `HOSTS`.
 
 ## Routes
 
@@ -63,7 +81,7 @@ If it's called by a domain name, list that in `HOSTS`. Then, with curl, jq and G
 | `POST /courses` | student | Books `{slot_ids}`, which are 1 to 52 of one tutor's slots, in order of start. It replies with `{id, student_id, tutor_id, bookings}` |
 | `POST /courses/preview` | student | Takes the same, and saves nothing. Each of its `{lessons}` has the `pack_id` and `credit_id` that would pay, or else a `problem` |
 | `GET /courses/:id` | either side, admin | Shows a course, with its canceled and moved lessons too, soonest first and then in the order they were made |
-| `POST /courses/:id/cancel` | either side | Cancels the lessons that are still to come. The body is `{}`, or has `{from, until}`, which are each optional, and limit that to those that start at or after `from` and before `until`. Any query parameter gets `bad_query` |
+| `POST /courses/:id/cancel` | either side | Cancels the lessons that are still to come. The body `{}` cancels them all, and an optional `from` or `until` limits that to those that start at or after `from` and before `until`. Any query parameter gets `bad_query` |
 | `GET /reports/expiring-credits?within_days=14&order=urgency` | admin | Lists the students whose unused credits expire within that time, each with the tutor they last booked. The most urgent are first, or with `order=student` they're by rising `student_id` |
 | `GET /healthz` | anyone | Says that the server is up |
 
@@ -73,70 +91,85 @@ A term's `first` is a local date and time, such as `2027-03-02T16:00`, in an IAN
 
 Other times are RFC 3339, and every query parameter is optional. Unknown ones are ignored, except in a course's cancellation. A list is `{items, next}`, with up to 100 items or `limit`. Pass `next` as `after` for the following page, which is read afresh. To retry a write safely, send it with an `Idempotency-Key` header. For 24 hours, a retry of a write that was saved gets its first reply, even if the caller's quota is spent.
 
-A refusal is `{error}`. The school's own also have a `code`: `bad_expiry`, `bad_start`, `bad_zone`, `bad_skip`, `bad_query` or `mixed_tutors` with a 400, and `no_credit`, `slot_taken`, `student_busy`, `tutor_busy`, `started`, `already_canceled`, `too_late`, `too_many_moves` or `nothing_to_cancel` with a 409. A term or a course gets the refusal of its earliest slot that has one. A move is refused first for its lesson (404, `already_canceled`, `started`, `too_late`, `too_many_moves`), then for a missing slot or `mixed_tutors`, and then as any booking is. NOTES.md has the limits on sizes and writes.
+A refusal is `{error}`. The school's own also have a `code`: `bad_expiry`, `bad_start`, `bad_zone`, `bad_skip`, `bad_query` or `mixed_tutors` with a 400, and `no_credit`, `slot_taken`, `student_busy`, `tutor_busy`, `started`, `already_canceled`, `too_late`, `too_many_moves` or `nothing_to_cancel` with a 409. A term or a course gets the refusal of its earliest slot that has one. A move is refused first for its lesson (404, `already_canceled`, `started`, `too_late`, `too_many_moves`), then for a missing slot or `mixed_tutors`, and then as any booking is.
+
+## Limits
+
+NOTES.md has the limits on sizes, and the daily quota of writes.
+
+A request that the service can't carry out in 30 seconds gets a 5xx. A request that wasn't saved doesn't count as notice, and its retry is judged at its own arrival. The administrator can issue another credit.
+
+The service can't always tell when a request arrived:
+- While 64 or more requests are waiting to sign in, others may be queued unseen. So one that turns up as that crowd clears, or within a second after, is dated when the crowd formed. That favors the caller, by 30 seconds at most.
+- It doesn't see a request that's still in a proxy, or pipelined behind another on its connection. Nor does it while its process is paused or starved of CPU, or has run out of connections or memory. It has no earlier time to go by then.
 
 ## What's proved and what's tested
 
-The numbers point to the rules in NOTES.md. Only the parts of them that are listed here are proved.
-
-**Where all the proofs stop:**
-- They can't see into SQL. Below, "found" means what a lookup returned, and "saved" means handed to the function that writes it. That the right rows are read and written is checked by the database or tested.
-- They begin once a request has been let in and read. They trust sign-in, the clock and the time that a request is said to have arrived.
+The numbers below are those of the rules in NOTES.md. The database's checks run at each commit, and aren't proofs. Only what's listed as proved is proved, and every proof has these limits:
+- It can't see into SQL. "Found" means what a lookup returned, and "saved" means handed to the function that writes it. That the right rows are read and written is checked by the database or tested.
+- It trusts sign-in, the clock and the time that a request is said to have arrived.
 - Any request can still fail from a panic, the CPU limit or a database error.
-- That a term, a course or a move stays whole through races and failures (9) is up to its transaction, and is only tested.
-- The status and code that a refusal is sent with are only tested.
 
-**Proved of a single booking** (1, 2), in src/rules.stet and src/bookings.stet:
-- A request saves one booking at most, for the caller and the slot that they asked for, and only before it starts. The reply is the saved booking.
-- It takes the soonest-expiring credit that's valid when the lesson starts, of those that were found for that student.
-- It's only refused if the slot isn't on offer, has started or is taken, if the student has another lesson then, or if none of those credits is valid.
+**1. No credit is spent twice.**
+- *Proved:* A request for a single lesson saves one booking at most, for the caller and the slot that they asked for, before it starts, and replies with it. No credit pays for two lessons of a course.
+- *Checked by the database:* No credit is spent twice, or once it's forfeited, or by another student. A booking begins as booked, and is never deleted or given another credit or slot.
+- *Only tested:* The credits' states are shown correctly.
 
-**Proved of canceling** (3, 4, 13), in the same files:
-- It's judged and dated at the request's arrival, and not at any later reading of the clock.
-- A lesson that's found for the caller is canceled exactly if it's still booked and hasn't started.
-- A student's cancellation counts as late exactly if it gives under 24 hours' notice, and leaves the credit's expiration alone. A tutor's is never late, and adds exactly 14 days to any expiration before the year 10000.
-- No cancellation shortens a credit's life, and a credit that was valid for the lesson hasn't expired when it's canceled.
-- That outcome is what's saved, once, for the booking that was asked for and the credit that was found with it. The reply is the saved booking. The slot is withdrawn exactly if the tutor cancels.
+**2. The soonest-expiring credit pays.**
+- *Proved:* A booking, a course's lesson or a move takes the soonest-expiring valid credit that's left, of those that were found for the student. A move keeps its own if that's valid and no valid one expires sooner. A single booking is only refused if the slot isn't on offer, has started or is taken, the student is busy, or no such credit is valid.
+- *Checked by the database:* A new booking has the soonest-expiring unused credit that's valid. A tie goes to the oldest, or to a moved lesson's own.
+- *Only tested:* The lookups give no reason to refuse a valid request.
 
-That the credit can then be used again, unless the cancellation was late, is only tested. So is that a student's canceled slot reopens.
+**3. A student's cancellation goes by its notice.**
+- *Proved:* A lesson that's found for the caller is canceled exactly if it's booked and hasn't started. The outcome is saved once, and is the reply. A student's cancellation is late exactly if it gives under 24 hours' notice, and leaves the expiration alone.
+- *Checked by the database:* A cancellation is final, is dated before the lesson, and is late exactly if a student gave under 24 hours' notice. A credit never changes pack or is deleted.
+- *Only tested:* The slot reopens, and the credit can be used again unless it was forfeited.
 
-**Proved of terms and courses** (9, 10, 11), in src/slots.stet, src/rules.stet and src/courses.stet:
-- A term only succeeds if it has saved as many slots as it has weeks that aren't skipped.
-- A course is planned lesson by lesson. Each takes the soonest-expiring valid credit that's left, of those that were found for that student, so no credit pays for two. A lesson only gets `no_credit` if no valid one is left, and one that has another problem takes no credit.
-- A preview shows the plan that booking would follow.
-- Nothing of a course is saved unless the plan pays for every lesson. Each is then saved with the plan's credit, and the course only succeeds once all of them are.
-- Canceling a course cancels each lesson that was found and asked for, and no other, as if the caller had canceled them singly at the request's arrival. Once its query and body have been accepted, it's only refused if the course isn't found, there's no such lesson, or canceling one fails.
+**4. A tutor's cancellation extends the credit.**
+- *Proved:* A tutor's cancellation is never late, and adds exactly 14 days to any expiration before the year 10000. The slot is withdrawn exactly if it's the tutor who cancels. No cancellation shortens a credit's life, and a credit that was valid for the lesson hasn't expired when it's canceled.
+- *Checked by the database:* A credit's expiration is its pack's, plus 14 days for each of its lessons that a tutor canceled. A pack never changes.
+- *Only tested:* The credit can be used again.
 
-These are only tested:
-- That a valid term, course or preview is accepted.
-- The times of a term's slots, and that a course is planned soonest first.
-- Which problems other than `no_credit` a lesson has, and which of two credits that tie is taken first.
-- That booking just the lessons that a preview allows takes the credits that it showed.
+**5. Lessons don't clash.**
+- *Checked by the database:* Nobody has two lessons at once, and no slot is both booked and withdrawn.
+- *Only tested:* Whoever loses a race gets the right refusal.
 
-**Proved of moving** (2, 9, 12, 13), in src/rules.stet and src/bookings.stet:
-- A move only succeeds once it has saved one cancellation and one booking, and the reply is that booking. Unless saving the booking fails, a move that's refused has saved neither.
-- The cancellation is of the lesson that was found for the caller, which is booked, and was at least 24 hours away at the request's arrival. It's saved as `canceled_with_notice`, with its credit unchanged.
-- The booking is for the caller and the slot that they asked for, which hadn't started by then, and has the old one's tutor and course.
-- It never adds to a course that was found to have 500 bookings. Counting them, and that the limit holds when moves race, are only tested.
-- It takes the soonest-expiring valid credit, of the lesson's own and those that were found for that student. That's the lesson's own whenever it's valid and no valid one expires sooner.
-- It's only refused because of the lesson (not found, not booked, under 24 hours away or in a course that was found to be full), because of the slot (not on offer, another tutor's, or ruled out by the checks of any booking), or because none of those credits is valid. The order of those refusals is only tested.
+**6. Only the right people have access.**
+- *Proved:* A student's or a tutor's write is saved as the person, and in the role, that the token's check found.
+- *Checked by the database:* A course's lessons have its student and its tutor, and never join or leave it.
+- *Only tested:* Only the right people can see, cancel, move or issue anything.
 
-**Proved of callers** (6, 8), in src/main.stet: a booking, a move, a course, a cancellation, an offer or a withdrawal is only saved once the caller's token has passed a check in the same transaction. It's saved as the person that the check found, and in their role. The check itself is only tested.
+**7. The report is complete.**
+- *Only tested:* The report and its pages have the right students.
 
-**Proved of arrival** (13), in src/arrival.stet: the allowance for a crowd never dates a request later than it was seen, or over 30 seconds earlier. That it's seen once its last byte has come, and before any wait for the database, is only tested. So is when the allowance is made.
+**8. A replaced token stops working.**
+- *Proved:* A student's or a tutor's write is only saved once their token has passed a check in the same transaction.
+- *Only tested:* That check, and sign-in, refuse a replaced token.
 
-**Proved of the quota** (14), in src/main.stet: a request is only charged from inside the function that deals with retries. That this finds a saved write, and then charges nothing, is only tested.
+**9. A term, a course or a move is whole.**
+- *Proved:* A term only succeeds with as many slots saved as it has weeks that aren't skipped. A course saves nothing unless its plan pays for every lesson, and only succeeds once all are saved. A move only succeeds with one cancellation and one booking saved, and a refused one has saved neither, unless saving the booking failed.
+- *Only tested:* Each stays whole through races and failures. A valid term or course is accepted, and a term's times are right.
 
-**Checked by the compiler:** only the functions that src/main.stet lists write to the school's tables, and only the proved handlers reach the ones that save a booking or a cancellation. A preview can't write (11). Statements can only take their tables from src/access.stet. A route that writes can't take the caller that skips the token's second check.
+**10. A course is like its single lessons.**
+- *Proved:* Each lesson is saved with the soonest-expiring valid credit that's left of those that were found, and only gets `no_credit` if there's none. One with another problem takes no credit. A course's cancellation covers just the lessons that were found and asked for, as if singly. Once its query and body are accepted, it's only refused if there's no such course or lesson, or canceling one fails.
+- *Only tested:* Lessons are planned soonest first, their other problems are right, and so is the order of credits that tie. A query stops a course's cancellation.
 
-**Checked by the database at each commit,** and not proved. src/database.tests tries to break each of these:
-- No credit is spent twice, or spent again once it's forfeited. A booking has one of its student's own credits, which is valid when the lesson starts (1).
-- A new booking has the soonest-expiring of all the student's credits that are unused and valid, and the oldest of those that tie (2). The one exception is that a tie may go to a moved lesson's own credit.
-- A booking begins as booked, and is never deleted, or given another credit or slot. Its cancellation is final, and is dated before the lesson. A student's is late exactly if that date gives under 24 hours' notice (1, 3).
-- A credit's expiration is always its pack's, plus 14 days for each of its lessons that a tutor canceled. A credit never changes pack or is deleted, and a pack's student and dates never change (3, 4).
-- Nobody has two lessons at once, and no slot is both booked and withdrawn (5).
-- A course's lessons all have its student and its tutor, and a booking never joins or leaves a course.
+**11. A preview changes nothing.**
+- *Proved:* A preview shows the plan that booking would follow. The compiler checks that it can't write.
+- *Only tested:* A valid preview is accepted, and booking the lessons that it allows takes the credits that it showed.
 
-The database takes the server's word for who canceled and when, and doesn't stop someone who can truncate or alter its tables. Nor does it stop a credit from being added to a pack that's already issued, which no route does.
+**12. A move costs no credit.**
+- *Proved:* A move only cancels the caller's booked lesson, with at least 24 hours' notice, and leaves that credit unchanged. It books the slot that was asked for, before it starts, with the same tutor and course, and never in a course that was found to have 500 bookings. It's only refused for one of the reasons under Routes.
+- *Only tested:* Its refusals come in the right order. A course's bookings are counted correctly, and the limit holds when moves race.
 
-**Only tested:** sign-in and who may see, cancel, move or issue what (6), the report and its pages (7), that a query stops a course's cancellation, that a replaced token is refused (8), the quota, what it counts and that it never stops a cancellation or a preview, the lists and the credits' states that they show, and that the lookups give no reason to refuse a valid request. The tests compare the server with a plain model of the school, try every route as every role, retry through crashes and lost replies, hold up the database under a crowd of requests, race two real copies of the server on one database, and time its reads among 20,000 students and 300,000 bookings. They also play scenes with and without a secret, to see that no reply gives away a student's other pack or who booked a slot. But ids count up, so their gaps show how many accounts, packs, credits, bookings and courses the school has, and how large a pack is.
+**13. The service's delay doesn't make a request late.**
+- *Proved:* A cancellation or a move is judged and dated at the request's arrival. The allowance for a crowd never dates a request later than it was seen, or over 30 seconds earlier.
+- *Only tested:* A request is seen once its last byte has come, and before any wait for the database. The allowance is made at the right times.
+
+**14. A retry isn't refused for the quota.**
+- *Proved:* A request is only charged from inside the function that answers retries.
+- *Only tested:* That function finds a saved write, and charges nothing for it. The quota counts what it should, and never stops a cancellation or a preview.
+
+The lists, and the status and code of each refusal, are also only tested. The tests compare the server with a plain model of the school, try every route as every role, retry through crashes, try to break each of the database's checks, race two real copies of the server, and time it among 20,000 students and 300,000 bookings. They also look for replies that give away a student's other pack, or who booked a slot. But ids count up, so their gaps show how many accounts, packs, credits, bookings and courses the school has, and how large a pack is.
+
+The compiler checks that only the functions that src/main.stet lists write to the school's tables, that only the proved handlers save a booking or a cancellation, and that statements take their tables from src/access.stet. The database takes the server's word for who canceled and when. It doesn't stop someone who can truncate or alter its tables, or add a credit to a pack that's already issued, which no route does.
