@@ -42,6 +42,7 @@ claim never uses cancellations.cancel_at except [cancellations.cancel, courses.c
 
 // No route charges the quota without first looking for a saved reply.
 claim before quota.charge_request(_) inside retries.answer_or_run { true }
+claim before quota.charge_batch(_, _, _) inside retries.answer_or_run { true }
 
 // A student's or a tutor's write is made as the person whose token was checked in its transaction,
 // and in that person's role.
